@@ -1,0 +1,15 @@
+# Notes
+
+## Open questions about the spec
+- **Should the mean be taken out first?** The spec speaks of energy and not of variance, so it isn't. If sensors sit far from zero, their resting level is the first direction.
+- **Does the score use uncertain directions?** The spec doesn't say. It uses exactly the directions that the caller asked for, and the caller can ask to leave the uncertain ones out.
+
+## Rules that must always hold
+1. My sketch never holds more rows than its budget, even partway through a merge.
+2. The count is exactly the number of vectors that were accepted, here or by a sketch that was merged in.
+3. Up to rounding, the sketch never shows more energy along a direction than my vectors had.
+4. Up to rounding, it never misses more energy along a direction than the bound that it reports.
+5. A direction is marked uncertain exactly when it's weaker than that bound.
+6. One bad reading can't spoil my sketch: a call that's refused changes nothing.
+
+## Other rules
