@@ -1,0 +1,111 @@
+// Rotates the rows of a matrix to its principal directions, which is a singular value
+// decomposition that's done in place.
+//
+// The rotation comes from the small matrix of the rows' dot products, so the long rows are only
+// read a few times. Dot products square the rounding error, so one pass can't resolve a direction
+// that's 1e8 times shorter than the rows that it's mixed into. Passes are repeated until the rows
+// really are orthogonal, which for ordinary data takes one.
+import math
+import ./eigen
+import ./vectors { energy_of }
+
+// Each pass resolves about 16 powers of ten in energy, and an F64 spans about 600.
+const max_passes = 64
+
+// A row with less than this share of its sources' energy is what rounding left when they canceled.
+const noise_share = 1e-24
+
+// Below this, a row's dot products lose their digits to underflow.
+const least_energy = 1e-290
+
+pub data Row { values: List<F64>, energy: F64 }
+
+pub fn Row.of(take values: List<F64>) -> Row {
+  energy = energy_of(values)
+  Row { values, energy }
+}
+
+// Makes the rows orthogonal and puts the strongest first, without changing their total energy along
+// any direction. Rows that hold only rounding noise are dropped, and the result is their energy.
+pub fn rotate_to_principal(edit rows: List<Row>, dimension: Size) -> F64 {
+  require rows.all(row => row.values.size == dimension)
+
+  // For each row, the energy that it would have if nothing had canceled.
+  var source_energies = rows.map(row => row.energy)
+  var dropped_energy = 0.0
+  for _ in 0..max_passes {
+    dropped_energy += drop_noise(edit rows, edit source_energies)
+    products = dot_products(rows)
+    if are_orthogonal(rows, products, dimension) {
+      rows.sort_by(row => -row.energy)
+      return dropped_energy
+    }
+
+    rotation = eigen.eigenvectors(products, rows.size)
+    mix(edit rows, rotation, dimension)
+    source_energies = mixed_energies(source_energies, rotation)
+  }
+
+  panic("the rows should have become orthogonal")
+}
+
+// Returns the energy of the rows that it removed.
+fn drop_noise(edit rows: List<Row>, edit source_energies: List<F64>) -> F64 {
+  require source_energies.size == rows.size
+
+  var dropped_energy = 0.0
+  for i in reverse 0..rows.size {
+    if rows[i].energy < max(noise_share * source_energies[i], least_energy) {
+      dropped_energy += rows.swap_remove(i).energy
+      _ = source_energies.swap_remove(i)
+    }
+  }
+
+  dropped_energy
+}
+
+fn dot_products(rows: [Row]) -> List<F64> {
+  size = rows.size
+  var products = List.filled(size * size, 0.0)
+  for i in 0..size {
+    for j in 0..=i {
+      product = math.dot(rows[i].values, rows[j].values)
+      products[i * size + j] = product
+      products[j * size + i] = product
+    }
+  }
+
+  products
+}
+
+fn are_orthogonal(rows: [Row], products: [F64], dimension: Size) -> Bool {
+  // The second term is the most that rounding can add to a dot product of unit vectors.
+  max_cosine = 1e-11 + F64(dimension) * F64.epsilon()
+  lengths = rows.map(row => row.energy.sqrt())
+  for i in 0..rows.size {
+    for j in 0..i {
+      if products[i * rows.size + j].abs() > max_cosine * lengths[i] * lengths[j] { return false }
+    }
+  }
+
+  true
+}
+
+// Replaces the rows by rotation × rows, a column at a time, so that there's no second copy of them.
+fn mix(edit rows: [Row], rotation: [F64], dimension: Size) {
+  for at in 0..dimension {
+    column = rows.map(row => row.values[at])
+    for i in 0..rows.size {
+      rows[i].values[at] = math.dot(rotation.chunk(i, rows.size), column)
+    }
+  }
+
+  for edit row in rows { row.energy = energy_of(row.values) }
+}
+
+fn mixed_energies(energies: [F64], rotation: [F64]) -> List<F64> {
+  List.filled_by(energies.size, i => {
+    weights = rotation.chunk(i, energies.size)
+    math.sum_of_pairs(weights, energies, (weight, energy) => weight * energy * weight)
+  })
+}

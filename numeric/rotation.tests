@@ -1,0 +1,62 @@
+import random
+
+fn rotated(matrix: [List<F64>]) -> List<Row> {
+  var rows = matrix.map(values => Row.of(values))
+  _ = rotate_to_principal(edit rows, matrix[0].size)
+  rows
+}
+
+test "orthogonal rows are only sorted, and empty ones are dropped" {
+  rows = rotated([[0.0, 3.0], [0.0, 0.0], [4.0, 0.0]])
+  expect rows == [Row { values: [4.0, 0.0], energy: 16.0 }, Row { values: [0.0, 3.0], energy: 9.0 }]
+}
+
+test "parallel rows become one" {
+  rows = rotated([[0.1, 0.2, 0.3], [0.3, 0.6, 0.9], [-0.7, -1.4, -2.1]])
+  expect rows.size == 1 and rows[0].energy.is_near(0.14 * 59.0, 1e-14)
+}
+
+test "a difference that's lost in the dot products is still found" {
+  rows = rotated([[1e10, 1.0, 0.0], [1e10, -1.0, 0.0], [1e10, 0.0, 0.0]])
+  expect rows.size == 2 and rows[1].energy.is_near(2.0, 1e-9)
+}
+
+test "a weak row isn't mistaken for the noise of a strong one" {
+  rows = rotated([[1e100, 0.0], [3e-100, 4e-100]])
+  expect rows.size == 2 and (rows[1].energy / 16e-200).is_near(1.0, 1e-14)
+}
+
+test "the energy of a dropped row is reported" {
+  var rows = [[1.0, 1e-13], [1.0, -1e-13]].map(values => Row.of(values.list()))
+  expect rotate_to_principal(edit rows, 2).is_near(2e-26, 1e-30) and rows.size == 1
+}
+
+test "rows of any scale become orthogonal, and keep their covariance" (seed: u32) {
+  var rng = random.new(seed)
+  dimension = rng.between(1, 20)
+  row_spread = [0.0, 10.0, 160.0][rng.below(3)]
+  column_spread = [0.0, 10.0, 160.0][rng.below(3)]
+  column_scales = List.filled_by(dimension, _ => (-column_spread * rng.float()).exp())
+  matrix = List.filled_by(rng.between(1, 12), _ => {
+    row_scale = (row_spread * rng.normal().clamp(-2.0, 2.0)).exp()
+    column_scales.map(scale => scale * row_scale * rng.normal())
+  })
+
+  rows = rotated(matrix)
+  expect rows.size <= min(matrix.size, dimension)
+  expect rows.is_sorted_by(row => -row.energy)
+  for i, row in rows {
+    for other in rows[..i] {
+      cosine = math.dot(row.values, other.values) / row.energy.sqrt() / other.energy.sqrt()
+      expect cosine.is_near(0.0, 2e-11)
+    }
+  }
+
+  rounding = 1e-13 * matrix.sum(values => energy_of(values)) + 12.0 * least_energy
+  for a in 0..dimension {
+    for b in 0..=a {
+      before = matrix.sum(values => values[a] * values[b])
+      expect rows.sum(row => row.values[a] * row.values[b]).is_near(before, rounding)
+    }
+  }
+}
