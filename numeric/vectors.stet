@@ -3,3 +3,15 @@ import math
 
 // A vector's energy is its squared length.
 pub fn energy_of(vector: [F64]) -> F64 { math.dot(vector, vector) }
+
+// Returns the vector of length 1 that points the same way, or none if the vector is all zeros.
+pub fn unit(vector: [F64]) -> List<F64>? {
+  var largest = 0.0
+  for x in vector { largest = max(largest, x.abs()) }
+  if largest == 0.0 { return none }
+
+  // Dividing by the largest entry first keeps the squares from overflowing or vanishing.
+  scaled = vector.map(x => x / largest)
+  length = energy_of(scaled).sqrt()
+  scaled.map(x => x / length)
+}
