@@ -33,10 +33,13 @@ pub fn rotate_to_principal(edit rows: List<Row>, dimension: Size) -> F64 {
   // For each row, the energy that it would have if nothing had canceled.
   var source_energies = rows.map(row => row.energy)
   var dropped_energy = 0.0
-  for _ in 0..max_passes {
+  for pass in 0..max_passes {
     dropped_energy += drop_noise(edit rows, edit source_energies)
     products = dot_products(rows)
-    if are_orthogonal(rows, products, dimension) {
+
+    // The first pass always runs. Rows can arrive just within the tolerance, and shrinking them as
+    // they are would lose slightly more energy than is reported.
+    if pass > 0 and are_orthogonal(rows, products, dimension) {
       rows.sort_by(row => -row.energy)
       return dropped_energy
     }

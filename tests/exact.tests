@@ -1,0 +1,91 @@
+// The exact covariance of a stream, to judge a sketch by. It uses none of the package's arithmetic.
+import directions { Sketch }
+
+// What "up to rounding" allows in these tests, as a share of the total energy.
+const rounding_share = 1e-13
+
+pub data Exact { count: Int, covariance: List<List<F64>> }
+
+pub fn Exact.new(dimension: Size) -> Exact {
+  Exact { count: 0, covariance: List.filled(dimension, List.filled(dimension, 0.0)) }
+}
+
+pub fn Exact.add(edit self, vector: [F64]) {
+  @count += 1
+  for i, a in vector {
+    for j, b in vector { @covariance[i][j] += a * b }
+  }
+}
+
+pub fn Exact.total_energy(self) -> F64 {
+  List.filled_by(@covariance.size, i => @covariance[i][i]).sum()
+}
+
+pub fn Exact.energy_along(self, unit: [F64]) -> F64 {
+  dot(unit, @covariance.map(row => dot(row, unit)))
+}
+
+pub fn Exact.rounding(self) -> F64 { rounding_share * @total_energy() + F64.smallest_normal() }
+
+pub fn dot(a: [F64], b: [F64]) -> F64 { List.filled_by(a.size, i => a[i] * b[i]).sum() }
+
+// Checks the sketch's promises. It covers every direction at once, because a matrix is positive
+// definite exactly when its energy is positive along all of them.
+pub fn expect_promises(sketch: Sketch, exact: Exact) {
+  expect sketch.count == exact.count
+  expect sketch.row_count() <= sketch.row_budget
+  expect sketch.total_energy.is_near(exact.total_energy(), exact.rounding())
+
+  kept = covariance_of(sketch)
+  expect exceeds(exact.covariance, kept, exact.rounding())
+  expect exceeds(kept, exact.covariance, sketch.error_bound + exact.rounding())
+
+  // A huge bound would pass the check above, so hold it to what Frequent Directions guarantees.
+  // That's the energy outside the best k directions over (budget / 2 + 1 - k), and k axes leave at
+  // least as much outside as the best directions do.
+  // Each vector that's too faint to rotate may add its own energy as well.
+  var outside = List.filled_by(kept.size, i => exact.covariance[i][i]).sorted()
+  too_faint = F64(exact.count) * 1e-290
+  for k in 0..=sketch.row_budget / 2 {
+    guaranteed = outside.sum() / F64(sketch.row_budget / 2 + 1 - k)
+    expect sketch.error_bound <= guaranteed + too_faint + exact.rounding()
+    _ = outside.pop()
+  }
+}
+
+// Recovers the sketch's whole covariance from its energy along the axes and between each two.
+fn covariance_of(sketch: Sketch) -> List<List<F64>> {
+  List.filled_by(sketch.dimension, i => List.filled_by(sketch.dimension, j => {
+    if i == j { return energy_along_pair(sketch, i, j, 0.0) }
+    (energy_along_pair(sketch, i, j, 1.0) - energy_along_pair(sketch, i, j, -1.0)) / 2.0
+  }))
+}
+
+fn energy_along_pair(sketch: Sketch, i: Int, j: Int, weight: F64) -> F64 {
+  var direction = List.filled(sketch.dimension, 0.0)
+  direction[i] = 1.0
+  direction[j] += weight
+  sketch.energy_along(direction)
+}
+
+// Whether a + margin has more energy than b along every direction, by Gaussian elimination.
+fn exceeds(a: [List<F64>], b: [List<F64>], margin: F64) -> Bool {
+  size = a.size
+  var gap = List.filled_by(size, i => List.filled_by(size, j => a[i][j] - b[i][j]))
+  for i in 0..size { gap[i][i] += margin }
+  for pivot in 0..size {
+    if not (gap[pivot][pivot] > 0.0) { return false }
+    for i in pivot + 1..size {
+      factor = gap[i][pivot] / gap[pivot][pivot]
+      for j in pivot..size { gap[i][j] -= factor * gap[pivot][j] }
+    }
+  }
+
+  true
+}
+
+test "the check sees a shortfall that lies along neither axis" {
+  identity: List<List<F64>> = [[1.0, 0.0], [0.0, 1.0]]
+  slanted: List<List<F64>> = [[0.75, 0.75], [0.75, 0.75]]
+  expect not exceeds(identity, slanted, 0.49) and exceeds(identity, slanted, 0.51)
+}

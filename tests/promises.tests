@@ -1,0 +1,54 @@
+import directions { Sketch }
+import random
+import ./exact { Exact, expect_promises }
+import ./streams { Shape, stream }
+
+test "the promises hold after every vector" (seed: u32) {
+  var rng = random.new(seed)
+  dimension = rng.between(1, 8)
+  var sketch = Sketch.new(dimension, rng.between(1, 10)), exact = Exact.new(dimension)
+  for vector in stream(each(Shape.all), dimension, 30, edit rng) {
+    sketch.add(vector)
+    exact.add(vector)
+    expect_promises(sketch, exact)
+  }
+}
+
+test "the promises hold for longer vectors and streams" {
+  var rng = random.new(1)
+  var sketch = Sketch.new(37, each(7, 22)), exact = Exact.new(37)
+  for vector in stream(each(Shape.all), 37, 500, edit rng) {
+    sketch.add(vector)
+    exact.add(vector)
+  }
+
+  expect_promises(sketch, exact)
+}
+
+// Keeping the strongest rows without shrinking them would throw this direction away every time.
+test "a direction that arrives in weak steps overtakes stronger early ones" {
+  var sketch = Sketch.new(4, 4)
+  sketch.add([10.0, 0.0, 0.0, 0.0])
+  sketch.add([0.0, 10.0, 0.0, 0.0])
+  for _ in 0..1000 { sketch.add([0.0, 0.0, 1.0, 0.0]) }
+  expect sketch.energy_along([0.0, 0.0, 1.0, 0.0]).is_near(900.0, 1e-9)
+  expect sketch.error_bound.is_near(100.0, 1e-9)
+}
+
+test "one absurd reading doesn't blind the sketch to the other sensors" {
+  var sketch = Sketch.new(3, 4)
+  sketch.add([3.4e38, 1.0, 1.0])
+  for _ in 0..100 { sketch.add([1.0, 3.0, 4.0]) }
+  expect sketch.energy_along([0.0, 3.0, 4.0]).is_near(2501.96, 1e-6)
+  expect sketch.error_bound < 1e-6
+}
+
+test "the bound covers rows that arrive almost orthogonal" {
+  var sketch = Sketch.new(2, 2), exact = Exact.new(2)
+  for vector in [[1.0, 0.0], [5e-12, 0.9], [0.0, 0.0]] {
+    sketch.add(vector)
+    exact.add(vector)
+  }
+
+  expect_promises(sketch, exact)
+}

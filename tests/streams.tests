@@ -1,0 +1,34 @@
+// Streams of vectors, in the shapes that are hard for a sketch.
+import random
+
+pub type Shape =
+  | noise
+  | few_patterns  // Three patterns and a little noise, which is what a sketch is meant for.
+  | exactly_flat  // The same with no noise, so most rows cancel.
+  | far_from_zero
+  | axes            // Equal energies, which tie.
+  | small_integers  // Repeats and zeros.
+  | growing         // Each vector outweighs all that came before it.
+  | wild            // Every entry has a scale of its own.
+  | vanishing       // Energies on both sides of underflow.
+
+pub fn stream(shape: Shape, dimension: Size, count: Size, edit rng: random.Rng) -> List<List<F64>> {
+  patterns = List.filled_by(3, _ => List.filled_by(dimension, _ => rng.normal()))
+  List.filled_by(count, n => {
+    weights = patterns.map(_ => rng.normal())
+    List.filled_by(dimension, i => {
+      signal = List.filled_by(3, k => weights[k] * patterns[k][i]).sum()
+      match shape {
+        :noise => rng.normal()
+        :few_patterns => signal + 0.05 * rng.normal()
+        :exactly_flat => signal
+        :far_from_zero => 1e9 + signal
+        :axes => if i == n % dimension { 1.0 } else { 0.0 }
+        :small_integers => F64(rng.between(-1, 1))
+        :growing => rng.normal() * 1e20.pow(F64(n) / F64(count))
+        :wild => rng.normal() * 1e145.pow(2.0 * rng.float() - 1.0)
+        :vanishing => rng.normal() * 1e-140 * 1e-25.pow(rng.float())
+      }
+    })
+  })
+}
