@@ -11,7 +11,7 @@ pub module
 import math
 import ./numeric/rotation { Row, rotate_to_principal }
 import ./numeric/vectors { unit }
-import ./problem { check_vector }
+import ./problem { check_size, check_vector }
 
 pub type Problem = problem.Problem
 pub type Mismatch = problem.Mismatch
@@ -61,6 +61,17 @@ pub fn Sketch.add(edit self, vector: [F64]) fails Problem {
   row = Row.of(vector.list())
   @add_to_totals(1, row.energy)
   @insert(row)
+}
+
+// Adds all that another sketch has seen, and its error too. The other may have any row budget, and
+// this one keeps its own. If the merge is refused, the sketch is left as it was.
+pub fn Sketch.merge(edit self, other: Sketch) fails Problem {
+  claim if succeeds { @count == old @count + other.count } else { identical(self, old self) }
+
+  check_size(other.dimension, @dimension)
+  @add_to_totals(other.count, other.total_energy)
+  @error_bound += other.error_bound
+  for row in other.rows { @insert(row) }
 }
 
 // Returns the sketch's energy along a direction, which may have any length but zero.

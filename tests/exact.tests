@@ -29,9 +29,14 @@ pub fn Exact.rounding(self) -> F64 { rounding_share * @total_energy() + F64.smal
 
 pub fn dot(a: [F64], b: [F64]) -> F64 { List.filled_by(a.size, i => a[i] * b[i]).sum() }
 
-// Checks the sketch's promises. It covers every direction at once, because a matrix is positive
-// definite exactly when its energy is positive along all of them.
 pub fn expect_promises(sketch: Sketch, exact: Exact) {
+  expect_within_bound(sketch, exact)
+  expect_small_bound(sketch, exact, sketch.row_budget)
+}
+
+// This covers every direction at once, because a matrix is positive definite exactly when its
+// energy is positive along all of them.
+pub fn expect_within_bound(sketch: Sketch, exact: Exact) {
   expect sketch.count == exact.count
   expect sketch.row_count() <= sketch.row_budget
   expect sketch.total_energy.is_near(exact.total_energy(), exact.rounding())
@@ -39,15 +44,17 @@ pub fn expect_promises(sketch: Sketch, exact: Exact) {
   kept = covariance_of(sketch)
   expect exceeds(exact.covariance, kept, exact.rounding())
   expect exceeds(kept, exact.covariance, sketch.error_bound + exact.rounding())
+}
 
-  // A huge bound would pass the check above, so hold it to what Frequent Directions guarantees.
-  // That's the energy outside the best k directions over (budget / 2 + 1 - k), and k axes leave at
-  // least as much outside as the best directions do.
-  // Each vector that's too faint to rotate may add its own energy as well.
-  var outside = List.filled_by(kept.size, i => exact.covariance[i][i]).sorted()
+// A huge bound would pass the check above, so hold it to what Frequent Directions guarantees.
+// That's the energy outside the best k directions over (budget / 2 + 1 - k), and k axes leave at
+// least as much outside as the best directions do.
+// Each vector that's too faint to rotate may add its own energy as well.
+pub fn expect_small_bound(sketch: Sketch, exact: Exact, row_budget: Size) {
+  var outside = List.filled_by(sketch.dimension, i => exact.covariance[i][i]).sorted()
   too_faint = F64(exact.count) * 1e-290
-  for k in 0..=sketch.row_budget / 2 {
-    guaranteed = outside.sum() / F64(sketch.row_budget / 2 + 1 - k)
+  for k in 0..=row_budget / 2 {
+    guaranteed = outside.sum() / F64(row_budget / 2 + 1 - k)
     expect sketch.error_bound <= guaranteed + too_faint + exact.rounding()
     _ = outside.pop()
   }
