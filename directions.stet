@@ -9,10 +9,13 @@
 pub module
 
 import math
+import ./basis
 import ./numeric/rotation { Row, rotate_to_principal }
 import ./numeric/vectors { unit }
 import ./problem { check_size, check_vector }
 
+pub type Basis = basis.Basis
+pub type Direction = basis.Direction
 pub type Problem = problem.Problem
 pub type Mismatch = problem.Mismatch
 
@@ -72,6 +75,17 @@ pub fn Sketch.merge(edit self, other: Sketch) fails Problem {
   @add_to_totals(other.count, other.total_energy)
   @error_bound += other.error_bound
   for row in other.rows { @insert(row) }
+}
+
+// Returns the `limit` strongest directions, or all that the sketch has if that's fewer. It rotates
+// a copy of the rows, so keep the result if you have many vectors to measure against it.
+pub fn Sketch.leading(self, limit: Size) -> Basis {
+  claim result.dimension == @dimension and result.directions.size <= min(limit, @row_budget)
+  claim identical(result.error_bound, @error_bound)
+
+  var rows = copy @rows
+  _ = rotate_to_principal(edit rows, @dimension)  // What it drops is only rounding noise.
+  basis.of_rows(rows.first_items(limit), @dimension, @error_bound)
 }
 
 // Returns the sketch's energy along a direction, which may have any length but zero.

@@ -1,0 +1,73 @@
+import directions { Direction, Sketch }
+import random
+import ./exact { Exact, dot }
+import ./streams { Shape, stream }
+
+test "a sketch with no energy has no directions" {
+  var sketch = Sketch.new(2, 4)
+  expect sketch.leading(3).directions == []
+  sketch.add([0.0, 0.0])
+  expect sketch.leading(3).directions == []
+}
+
+test "the strongest directions come first, with their largest entries positive" {
+  var sketch = Sketch.new(3, 4)
+  sketch.add([0.0, 0.0, 2.0])
+  sketch.add([3.0, -4.0, 0.0])
+  strong = Direction { vector: [-0.6, 0.8, 0.0], energy: 25.0, is_uncertain: false }
+  weak = Direction { vector: [0.0, 0.0, 1.0], energy: 4.0, is_uncertain: false }
+  expect sketch.leading(0).directions == []
+  expect sketch.leading(1).directions == [strong]
+  expect sketch.leading(each(2, 99)).directions == [strong, weak]
+}
+
+test "a direction is uncertain below the bound, and not at it or above it" {
+  (length, is_uncertain) = each((1.9, true), (2.0, false), (2.1, false))
+  var sketch = Sketch.new(2, 2)
+  for vector in [[2.0, 0.0], [0.0, 2.0], [9.0, 0.0], [0.0, length]] { sketch.add(vector) }
+  basis = sketch.leading(2)
+  expect basis.error_bound == 4.0
+  expect basis.directions.map(direction => direction.is_uncertain) == [false, is_uncertain]
+  expect basis.without_uncertain().directions == basis.directions[..2 - Int(is_uncertain)]
+}
+
+test "the directions are orthonormal, and hold all that the sketch does" (seed: u32) {
+  var rng = random.new(seed)
+  dimension = rng.between(1, 8)
+  var sketch = Sketch.new(dimension, rng.between(1, 10)), exact = Exact.new(dimension)
+  for vector in stream(each(Shape.all), dimension, rng.between(1, 30), edit rng) {
+    sketch.add(vector)
+    exact.add(vector)
+  }
+
+  found = sketch.leading(sketch.row_budget).directions
+  expect found.size <= dimension and found.is_sorted_by(direction => -direction.energy)
+
+  // Each row that's too faint to rotate is left out.
+  rounding = exact.rounding() + F64(sketch.row_count()) * 1e-290
+  for i, direction in found {
+    expect dot(direction.vector, direction.vector).is_near(1.0, 1e-14)
+    expect found[..i].all(other => dot(direction.vector, other.vector).is_near(0.0, 2e-11))
+    missing = exact.energy_along(direction.vector) - direction.energy
+    expect -rounding <= missing <= sketch.error_bound + rounding
+  }
+
+  probe = List.filled_by(dimension, _ => rng.normal())
+  along_probe = found.sum(direction => direction.energy * dot(direction.vector, probe).powi(2))
+  expect sketch.energy_along(probe).is_near(along_probe / dot(probe, probe), rounding)
+}
+
+test "two patterns are found among noisy sensors, and the rest is marked uncertain" {
+  var rng = random.new(7), sketch = Sketch.new(100, 12)
+  together = List.filled(100, 0.1)
+  alternating = List.filled_by(100, i => if i % 2 == 0 { 0.1 } else { -0.1 })
+  for _ in 0..500 {
+    (a, b) = (20.0 * rng.normal(), 8.0 * rng.normal())
+    sketch.add(List.filled_by(100, i => a * together[i] + b * alternating[i] + 0.2 * rng.normal()))
+  }
+
+  found = sketch.leading(4).directions
+  expect found.map(direction => direction.is_uncertain) == [false, false, true, true]
+  expect dot(found[0].vector, together).abs() > 0.995
+  expect dot(found[1].vector, alternating).abs() > 0.995
+}
