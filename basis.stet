@@ -1,5 +1,8 @@
-// The leading directions of a sketch.
+// The leading directions of a sketch, and how a vector measures against them.
+import math
 import ./numeric/rotation { Row }
+import ./numeric/vectors { energy_of, subtract_multiple, unit }
+import ./problem { Problem, check_vector }
 
 pub data Direction {
   // It has length 1, and its largest entry is positive.
@@ -39,6 +42,42 @@ pub fn Basis.without_uncertain(self) -> Basis {
   claim identical(result.error_bound, @error_bound)
 
   Basis { ..self, directions: @directions.filter(direction => not direction.is_uncertain) }
+}
+
+// Returns how far the vector reaches along each direction.
+pub fn Basis.coordinates(self, vector: [F64]) -> List<F64> fails Problem {
+  claim if succeeds { result.size == @directions.size }
+
+  check_vector(vector, @dimension)
+  coordinates = @directions.map(direction => math.dot(direction.vector, vector))
+  check_no_overflow(coordinates)
+  coordinates
+}
+
+// Returns the part of the vector that the directions don't explain. Its largest entries show which
+// sensors are out of line.
+pub fn Basis.residual(self, vector: [F64]) -> List<F64> fails Problem {
+  var residual = copy vector
+  for i, coordinate in @coordinates(vector) {
+    subtract_multiple(edit residual, coordinate, @directions[i].vector)
+  }
+
+  check_no_overflow(residual)
+  residual
+}
+
+// Returns the share of the vector's energy that the directions don't explain, from 0 if it lies
+// among them to 1 if it's orthogonal to them all. A vector of zeros scores 0.
+pub fn Basis.unexplained_share(self, vector: [F64]) -> F64 fails Problem {
+  check_vector(vector, @dimension)
+  scaled = unit(vector) else return 0.0
+
+  // When next to nothing is explained, rounding can take the ratio just over 1.
+  min(energy_of(@residual(scaled)) / energy_of(scaled), 1.0)
+}
+
+fn check_no_overflow(values: [F64]) fails Problem {
+  if not values.all(x => x.is_finite()) { fail :too_large }
 }
 
 // A rotation gives a row either sign. Choosing one keeps snapshots of the same data comparable.

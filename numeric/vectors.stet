@@ -15,3 +15,9 @@ pub fn unit(vector: [F64]) -> List<F64>? {
   length = energy_of(scaled).sqrt()
   scaled.map(x => x / length)
 }
+
+pub simd fn subtract_multiple(edit vector: [F64], factor: F64, other: [F64]) {
+  require other.size == vector.size
+
+  for i in 0..vector.size { vector[i] -= factor * other[i] }
+}
