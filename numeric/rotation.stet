@@ -18,6 +18,9 @@ const noise_share = 1e-24
 // Below this, a row's dot products lose their digits to underflow.
 const least_energy = 1e-290
 
+// This many sums fit in vector registers.
+const strip_width = 32
+
 pub data Row { values: List<F64>, energy: F64 }
 
 pub fn Row.of(take values: List<F64>) -> Row {
@@ -94,16 +97,31 @@ fn are_orthogonal(rows: [Row], products: [F64], dimension: Size) -> Bool {
   true
 }
 
-// Replaces the rows by rotation × rows, a column at a time, so that there's no second copy of them.
-fn mix(edit rows: [Row], rotation: [F64], dimension: Size) {
-  for at in 0..dimension {
-    column = rows.map(row => row.values[at])
+// Replaces the rows by rotation × rows. It goes a strip of columns at a time, so that there's no
+// second copy of the rows.
+simd fn mix(edit rows: [Row], rotation: [F64], dimension: Size) {
+  var strip = List.filled(rows.size, [0.0; strip_width])
+  for start in 0..dimension by strip_width {
+    end = min(start + strip_width, dimension)
+    for i, row in rows { strip[i][..end - start].copy_from(row.values[start..end]) }
     for i in 0..rows.size {
-      rows[i].values[at] = math.dot(rotation.chunk(i, rows.size), column)
+      sums = weighted_sums(strip, rotation.chunk(i, rows.size))
+      rows[i].values[start..end].copy_from(sums[..end - start])
     }
   }
 
   for edit row in rows { row.energy = energy_of(row.values) }
+}
+
+inline fn weighted_sums(strip: [[F64; strip_width]], weights: [F64]) -> [F64; strip_width] {
+  require weights.size == strip.size
+
+  var sums = [0.0; strip_width]
+  for i, weight in weights {
+    for k in 0..strip_width { sums[k] += weight * strip[i][k] }
+  }
+
+  sums
 }
 
 fn mixed_energies(energies: [F64], rotation: [F64]) -> List<F64> {

@@ -60,3 +60,21 @@ test "rows of any scale become orthogonal, and keep their covariance" (seed: u32
     }
   }
 }
+
+test "mixing by strips gives the plain matrix product" {
+  var rng = random.new(1)
+  size = each(0, 1, 5)
+  dimension = each(1, strip_width - 1, strip_width, strip_width + 1, 3 * strip_width + 7)
+  rotation = List.filled_by(size * size, _ => rng.normal())
+  var rows = List.filled_by(size, _ => Row.of(List.filled_by(dimension, _ => rng.normal())))
+
+  var product = List.filled(size, List.filled(dimension, 0.0))
+  for i in 0..size {
+    for j, row in rows {
+      for at, x in row.values { product[i][at] += rotation[i * size + j] * x }
+    }
+  }
+
+  mix(edit rows, rotation, dimension)
+  expect rows == product.map(values => Row.of(values))
+}
