@@ -26,6 +26,9 @@ pub fn eigenvectors(take matrix: List<F64>, size: Size) -> List<F64> {
 }
 
 // Zeroes each entry off the diagonal in turn. Returns false if all were already negligible.
+//
+// Turning two rows also turns the matching columns. Columns are slow to write, so only the rows
+// that the sweep will read again are kept up to date, and symmetry is restored at the end.
 simd fn sweep(edit matrix: [F64], edit vectors: [F64], size: Size) -> Bool {
   var has_rotated = false
   for p in 0..size {
@@ -44,17 +47,22 @@ simd fn sweep(edit matrix: [F64], edit vectors: [F64], size: Size) -> Bool {
       matrix[p * size + q] = 0.0
       matrix[q * size + p] = 0.0
 
-      // By symmetry, the two columns are now the same as the two rows.
-      for k in 0..size {
-        matrix[k * size + p] = matrix[p * size + k]
-        matrix[k * size + q] = matrix[q * size + k]
-      }
-
+      copy_row_to_column(edit matrix, size, q, below: p)
       has_rotated = true
     }
+
+    copy_row_to_column(edit matrix, size, p, below: p)
+  }
+
+  for i in 0..size {
+    for j in 0..i { matrix[j * size + i] = matrix[i * size + j] }
   }
 
   has_rotated
+}
+
+inline fn copy_row_to_column(edit matrix: [F64], size: Size, index: Size, below: Size) {
+  for k in below + 1..size { matrix[k * size + index] = matrix[index * size + k] }
 }
 
 // The tangent of the smallest angle that makes the matrix [pp pq; pq qq] diagonal.

@@ -43,3 +43,17 @@ test "the eigenvectors are orthonormal, and make the matrix diagonal" (seed: u32
     }
   }
 }
+
+test "a sweep leaves the whole matrix turned by the rotations that it made" {
+  var rng = random.new(1)
+  size = each(2, 3, 9)
+  points = List.filled_by(size, _ => rng.normal())
+  original = points.flat_map(a => points.map(b => (a - b).abs()))
+  var matrix = copy original
+  var vectors = List.filled_by(size * size, at => if at % (size + 1) == 0 { 1.0 } else { 0.0 })
+  expect sweep(edit matrix, edit vectors, size)
+  for at, entry in matrix {
+    plain = between(vectors.chunk(at / size, size), original, vectors.chunk(at % size, size))
+    expect entry.is_near(plain, 1e-13)
+  }
+}
