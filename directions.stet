@@ -8,6 +8,8 @@
 
 pub module
 
+import bytes { Bytes }
+import json { Json }
 import math
 import ./basis
 import ./numeric/rotation { Row, rotate_to_principal }
@@ -128,4 +130,46 @@ fn shrink(edit rows: List<Row>, keep: Size) -> F64 {
   }
 
   loss
+}
+
+// What's written when a sketch is saved, or is sent somewhere to be merged.
+pub data SavedSketch {
+  dimension: Dimension,
+  row_budget: RowBudget,
+  count: Int,
+  total_energy: F64,
+  error_bound: F64,
+  rows: List<List<F64>>,
+}
+
+pub Sketch is Bytes, Json
+
+pub Sketch is StandIn {
+  fn stand_in(self) -> SavedSketch {
+    SavedSketch {
+      dimension: @dimension,
+      row_budget: @row_budget,
+      count: @count,
+      total_energy: @total_energy,
+      error_bound: @error_bound,
+      rows: @rows.map(row => row.values),
+    }
+  }
+
+  rejection = "must have rows that agree with its sizes and its totals"
+
+  fn from_stand_in(take saved: SavedSketch) -> Sketch? {
+    SavedSketch { dimension, row_budget, count, total_energy, error_bound, .. } = saved
+    rows = saved.rows.map(values => Row.of(values))
+    if rows.size > min(row_budget, count) { return none }
+    if rows.any(row => row.values.size != dimension) { return none }
+
+    // The rows and the bound both came out of the total, and doubling it leaves ample room for
+    // rounding. A NaN fails these comparisons, so nothing gets in that would break a rotation.
+    accounted = rows.sum(row => row.energy) + error_bound
+    is_sound = error_bound >= 0.0 and accounted <= 2.0 * total_energy and total_energy <= max_energy
+    if not is_sound { return none }
+
+    Sketch { dimension, row_budget, count, total_energy, error_bound, rows }
+  }
 }

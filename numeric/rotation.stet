@@ -38,6 +38,7 @@ pub fn rotate_to_principal(edit rows: List<Row>, dimension: Size) -> F64 {
   var dropped_energy = 0.0
   for pass in 0..max_passes {
     dropped_energy += drop_noise(edit rows, edit source_energies)
+    if rows.size <= 1 { return dropped_energy }
     products = dot_products(rows)
 
     // The first pass always runs. Rows can arrive just within the tolerance, and shrinking them as
