@@ -13,7 +13,7 @@ import json { Json }
 import math
 import ./basis
 import ./numeric/rotation { Row, rotate_to_principal }
-import ./numeric/vectors { unit }
+import ./numeric/vectors { energy_of, unit }
 import ./problem { check_size, check_vector }
 
 pub type Basis = basis.Basis
@@ -42,6 +42,9 @@ pub type Sketch {
   claim @rows.size <= @row_budget
   claim every row in @rows { row.values.size == @dimension }
   claim @count >= 0
+  claim every method {
+    @row_budget == old @row_budget and @dimension == old @dimension
+  }
 
 // Makes an empty sketch for vectors of `dimension` numbers. Half of the budget holds the main
 // directions and the rest takes new vectors, so allow well over twice the directions that you want.
@@ -61,6 +64,10 @@ pub fn Sketch.row_count(self) -> Size {
 // Adds one vector. If it's refused, the sketch is left as it was.
 pub fn Sketch.add(edit self, vector: [F64]) fails Problem {
   claim if succeeds { @count == old @count + 1 } else { identical(self, old self) }
+  claim succeeds
+    == (vector.size == @dimension
+      and vector.all(x => x.is_finite())
+      and (old self).has_room_for(1, energy_of(vector)))
 
   check_vector(vector, @dimension)
   row = Row.of(vector.list())
@@ -72,6 +79,8 @@ pub fn Sketch.add(edit self, vector: [F64]) fails Problem {
 // this one keeps its own. If the merge is refused, the sketch is left as it was.
 pub fn Sketch.merge(edit self, other: Sketch) fails Problem {
   claim if succeeds { @count == old @count + other.count } else { identical(self, old self) }
+  claim succeeds
+    == (other.dimension == @dimension and (old self).has_room_for(other.count, other.total_energy))
 
   check_size(other.dimension, @dimension)
   @add_to_totals(other.count, other.total_energy)
@@ -97,7 +106,13 @@ pub fn Sketch.energy_along(self, direction: [F64]) -> F64 fails Problem {
   @rows.sum(row => math.dot(row.values, axis).powi(2))
 }
 
+spec fn Sketch.has_room_for(self, count: Int, energy: F64) -> Bool {
+  @count + count <= Int.max_value() and not (@total_energy + energy > max_energy)
+}
+
 fn Sketch.add_to_totals(edit self, count: Int, energy: F64) fails Problem {
+  proved require count >= 0
+
   new_count = @count.checked_add(count) else fail :too_many_vectors
   if @total_energy + energy > max_energy { fail :too_large }
   @count = new_count
@@ -105,6 +120,8 @@ fn Sketch.add_to_totals(edit self, count: Int, energy: F64) fails Problem {
 }
 
 fn Sketch.insert(edit self, take row: Row) {
+  proved require row.values.size == @dimension
+
   // With twice as many rows as dimensions, rotating frees half of them and loses nothing. More rows
   // would only be slower.
   capacity = min(@row_budget, 2 * @dimension)

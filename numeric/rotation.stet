@@ -32,6 +32,8 @@ pub fn Row.of(take values: List<F64>) -> Row {
 // any direction. Rows that hold only rounding noise are dropped, and the result is their energy.
 pub fn rotate_to_principal(edit rows: List<Row>, dimension: Size) -> F64 {
   require rows.all(row => row.values.size == dimension)
+  claim rows.size <= old rows.size
+  claim every row in rows { row.values.size == dimension }
 
   // For each row, the energy that it would have if nothing had canceled.
   var source_energies = rows.map(row => row.energy)
