@@ -1,0 +1,41 @@
+// Checks the bound at sizes that are too slow for an ordinary test, against exact sums.
+import directions { Dimension, RowBudget, Sketch }
+import math { ExactSum }
+import random
+
+data OutsideBound { dimension: Int, missing: F64, error_bound: F64 }
+
+// Feeds the same 500 vectors `repeats` times, so that the true energies are cheap to work out.
+fn check(dimension: Dimension, row_budget: RowBudget, repeats: Int) {
+  var rng = random.new(1), sketch = Sketch.new(dimension, row_budget)
+  vectors = List.filled_by(500, _ => {
+    (a, b) = (rng.normal(), rng.normal())
+    List.filled_by(dimension, i => a + b * F64(i).sin() + 0.3 * rng.normal())
+  })
+
+  for _ in 0..repeats {
+    for vector in vectors { sketch.add(vector) }
+  }
+
+  // This is the allowance that README.md gives.
+  rounding = (1e-13 + 1e-16 * F64(sketch.count)) * sketch.total_energy
+  kept = sketch.leading(row_budget).directions.map(direction => direction.vector)
+  for probe in kept + vectors[..10] {
+    missing = true_energy(vectors, probe) * F64(repeats) - sketch.energy_along(probe)
+    if not (-rounding <= missing <= sketch.error_bound + rounding) {
+      fail OutsideBound { dimension, missing, error_bound: sketch.error_bound }
+    }
+  }
+}
+
+fn true_energy(vectors: [List<F64>], direction: [F64]) -> F64 {
+  var sum = ExactSum.new()
+  for vector in vectors { sum.add(math.exact_dot(vector, direction).powi(2)) }
+  sum.value() / math.exact_dot(direction, direction)
+}
+
+fn main() {
+  check(500, 32, repeats: 200)
+  check(10_000, 16, repeats: 2)
+  check(6, 12, repeats: 4000)  // Nothing is shrunk away here, so any error is rounding.
+}
