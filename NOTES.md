@@ -2,6 +2,7 @@
 
 ## Open questions about the spec
 - **Should the mean be taken out first?** The spec speaks of energy and not of variance, so it isn't. If sensors sit far from zero, their resting level is the first direction.
+- **Is the score a share or an amount?** It's the share of the vector's energy that's unexplained, from 0 to 1, and a vector of zeros scores 0. The amount is the squared length of `residual`.
 - **Does the score use uncertain directions?** The spec doesn't say. It uses exactly the directions that the caller asked for, and the caller can ask to leave the uncertain ones out.
 
 ## Rules that must always hold
@@ -14,6 +15,7 @@
 
 ## Other rules
 - A vector of zeros is accepted and counted.
+- A direction's sign is chosen so that its largest entry is positive.
 - A sketch uses at most twice its dimension in rows, whatever its budget, since that already loses nothing.
 - A direction that's 1e12 times shorter than the vectors that it's mixed into, or has an energy under 1e-290, is treated as rounding noise. When the sketch drops it to make room, its energy goes into the bound.
 - A merge can't tell whether two sketches saw the same vectors, so those are counted twice.

@@ -61,7 +61,7 @@ These cover every call that doesn't panic.
 
 ## What's only tested
 - The bound itself. Sketches and merges are compared with the true covariance along all directions at once, on streams with ties, repeats, large offsets and scales from 1e-165 to 1e145.
-- The directions, their energies, the coordinates, the residual and the score.
+- The total energy, the directions and their energies, the coordinates, the residual and the score.
 - That a sketch reads back as it was written.
 
 The rotation checks on every call that its rows have become orthogonal, and panics if 64 passes don't get them there. No input is known to cause that.
