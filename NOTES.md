@@ -19,4 +19,4 @@
 - A sketch uses at most twice its dimension in rows, whatever its budget, since that already loses nothing.
 - A direction that's 1e12 times shorter than the vectors that it's mixed into, or has an energy under 1e-290, is treated as rounding noise. When the sketch drops it to make room, its energy goes into the bound.
 - A merge can't tell whether two sketches saw the same vectors, so those are counted twice.
-- A saved sketch whose rows contradict its sizes or totals isn't read. There's no checksum, so other damage goes unnoticed.
+- A saved sketch whose rows contradict its sizes or totals isn't read. The energy that its rows are missing from the total has to be at least its bound, and at most the bound times its dimension or its count, whichever is smaller. Rounding is allowed `1e-10 + 1e-14 * (count + dimension)` of the total, and never over a tenth. There's no checksum, so other damage goes unnoticed.

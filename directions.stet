@@ -178,15 +178,27 @@ pub Sketch is StandIn {
   fn from_stand_in(take saved: SavedSketch) -> Sketch? {
     SavedSketch { dimension, row_budget, count, total_energy, error_bound, .. } = saved
     rows = saved.rows.map(values => Row.of(values))
-    if rows.size > min(row_budget, count) { return none }
+    if rows.size > min(min(row_budget, 2 * dimension), count) { return none }
     if rows.any(row => row.values.size != dimension) { return none }
-
-    // The rows and the bound both came out of the total, and doubling it leaves ample room for
-    // rounding. A NaN fails these comparisons, so nothing gets in that would break a rotation.
-    accounted = rows.sum(row => row.energy) + error_bound
-    is_sound = error_bound >= 0.0 and accounted <= 2.0 * total_energy and total_energy <= max_energy
-    if not is_sound { return none }
+    if not saved.has_totals_for(rows.sum(row => row.energy)) { return none }
 
     Sketch { dimension, row_budget, count, total_energy, error_bound, rows }
   }
+}
+
+// Whether some stream could have these totals, and leave rows that hold this much energy. A NaN
+// fails the comparisons, so nothing gets in that would break a rotation.
+fn SavedSketch.has_totals_for(self, held_energy: F64) -> Bool {
+  // Rounding can move the rows and the total apart by about 2e-16 for each vector. This allows 50
+  // times that, since to refuse a true sketch is to lose it, but a huge count is no excuse.
+  rounding = min(1e-10 + 1e-14 * (F64(@count) + F64(@dimension)), 0.1) * @total_energy
+
+  // The bound is energy that was taken out of the rows. It's also the most that's missing along
+  // each of the orthogonal directions that the vectors span.
+  missing = @total_energy - held_energy
+  most_missing = F64(min(@dimension, @count)) * @error_bound
+
+  0.0 <= @total_energy <= max_energy
+    and @error_bound >= 0.0
+    and @error_bound - rounding <= missing <= most_missing + rounding
 }

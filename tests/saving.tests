@@ -1,4 +1,5 @@
 import bytes
+import codec
 import directions { Sketch }
 import json
 import random
@@ -11,6 +12,19 @@ test "a sketch is written as its totals and its rows" {
   var sketch = Sketch.new(2, 2)
   for vector in [[1.0, 0.0], [0.0, 1.0], [3.0, 4.0]] { sketch.add(vector) }
   expect json.encode(sketch) == sample
+}
+
+// The first version of the package wrote these bytes, when its reader was less strict.
+test "a sketch that was saved earlier is still read, and is written the same way" {
+  lines = [
+    "86e80d593faf9923b466b745e403e22a99d349a10a504063f103627dceab37fcf83fb0a9e5d5efb9",
+    "1d4080a9734092a3e53ff1033b08b6a20a1dea3f1390e8a95130c7bf89d1dddd4042bb3ff1032549",
+    "92244992f43f666666666666e63f1cc7711cc771bc3fe296ab3b65e7f0f03f0409",
+  ]
+
+  saved = codec.from_hex(lines.join("")) else panic("it should be hex")
+  sketch = bytes.try_decode<Sketch>(saved) else panic("it should be read")
+  expect sketch.count == 9 and sketch.row_count() == 3 and bytes.encode(sketch) == saved
 }
 
 test "every sketch reads back exactly" (seed: u32) {
@@ -39,6 +53,56 @@ test "a sketch that contradicts itself isn't read" {
   )
 
   expect json.try_decode<Sketch>(sample.replace(sound, damaged)) is none
+}
+
+// Whether a sketch of two dimensions is read, if its row budget is ample.
+fn is_read(count: Int, total: F64, bound: F64, rows: Str) -> Bool {
+  totals = "\"count\":{count},\"total_energy\":{total},\"error_bound\":{bound}"
+  text = "\{\"dimension\":2,\"row_budget\":9,{totals},\"rows\":{rows}}"
+  json.try_decode<Sketch>(text) is not none
+}
+
+test "the rows and the bound can't come to more than the total" {
+  expect not is_read(count: 3, total: 27.0, bound: 0.0, rows: "[[3,4],[3,4]]")
+  expect is_read(count: 3, total: 50.0, bound: 0.0, rows: "[[3,4],[3,4]]")
+  expect not is_read(count: 3, total: 27.0, bound: 2.000001, rows: "[[3,4]]")
+  expect is_read(count: 3, total: 27.0, bound: 2.0, rows: "[[3,4]]")
+}
+
+test "the bound has to cover the energy that the rows are missing" {
+  expect not is_read(count: 3, total: 27000.0, bound: 0.0, rows: "[]")
+  expect not is_read(count: 3, total: 27.0, bound: 0.999999, rows: "[[3,4]]")
+  expect is_read(count: 3, total: 27.0, bound: 1.0, rows: "[[3,4]]")
+}
+
+test "energy can't be missing along more directions than there were vectors" {
+  expect not is_read(count: 0, total: each(27.0, 5e-324), bound: each(0.0, 13.5), rows: "[]")
+  expect is_read(count: 0, total: 0.0, bound: 0.0, rows: "[]")
+  expect not is_read(count: 1, total: 27.0, bound: 1.0, rows: "[[3,4]]")
+}
+
+test "a sketch can't have more rows than twice its dimension" {
+  expect not is_read(count: 5, total: 5.0, bound: 0.0, rows: "[[1,0],[1,0],[1,0],[1,0],[1,0]]")
+  expect is_read(count: 5, total: 4.0, bound: 0.0, rows: "[[1,0],[1,0],[1,0],[1,0]]")
+}
+
+test "a long stream is allowed more rounding, but no count excuses a contradiction" {
+  drifted = 25.0 + each(-1e-4, 1e-4)
+  expect not is_read(count: 3, total: drifted, bound: 0.0, rows: "[[3,4]]")
+  expect is_read(count: 10_000_000_000, total: drifted, bound: 0.0, rows: "[[3,4]]")
+  expect not is_read(count: Int.max_value(), total: each(22.0, 28.0), bound: 0.0, rows: "[[3,4]]")
+}
+
+test "a sketch reads back after any mix of adds and merges" (seed: u32) {
+  var rng = random.new(seed)
+  dimension = rng.between(1, 12)
+  var sketches = List.filled_by(3, _ => Sketch.new(dimension, rng.between(1, 26)))
+  for vector in stream(each(Shape.all), dimension, 40, edit rng) {
+    other = sketches[rng.below(3)]
+    edit sketch = sketches[rng.below(3)]
+    if rng.below(4) == 0 { sketch.merge(other) } else { sketch.add(vector) }
+    expect bytes.try_decode<Sketch>(bytes.encode(sketch)) == sketch
+  }
 }
 
 test "damaged bytes are refused, or give a sketch that still works" {
