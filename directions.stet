@@ -41,16 +41,22 @@ pub type Sketch {
 }
   claim @rows.size <= @row_budget
   claim every row in @rows { row.values.size == @dimension }
+  claim @rows.size <= 2 * @dimension and @rows.size <= @count
   claim @count >= 0
+  claim 0.0 <= @total_energy <= max_energy
+  claim @error_bound >= 0.0  // So it's never NaN.
   claim every method {
     @row_budget == old @row_budget and @dimension == old @dimension
+  }
+  claim every method {
+    @error_bound >= old @error_bound and @total_energy >= old @total_energy
   }
 
 // Makes an empty sketch for vectors of `dimension` numbers. Half of the budget holds the main
 // directions and the rest takes new vectors, so allow well over twice the directions that you want.
 pub fn Sketch.new(dimension: Dimension, row_budget: RowBudget) -> Sketch {
   claim result.dimension == dimension and result.row_budget == row_budget
-  claim result.count == 0
+  claim result.count == 0 and result.total_energy == 0.0 and result.error_bound == 0.0
 
   Sketch { dimension, row_budget, count: 0, total_energy: 0.0, error_bound: 0.0, rows: [] }
 }
@@ -64,6 +70,7 @@ pub fn Sketch.row_count(self) -> Size {
 // Adds one vector. If it's refused, the sketch is left as it was.
 pub fn Sketch.add(edit self, vector: [F64]) fails Problem {
   claim if succeeds { @count == old @count + 1 } else { identical(self, old self) }
+  claim if succeeds { @total_energy == old @total_energy + energy_of(vector) }
   claim succeeds
     == (vector.size == @dimension
       and vector.all(x => x.is_finite())
@@ -79,6 +86,8 @@ pub fn Sketch.add(edit self, vector: [F64]) fails Problem {
 // this one keeps its own. If the merge is refused, the sketch is left as it was.
 pub fn Sketch.merge(edit self, other: Sketch) fails Problem {
   claim if succeeds { @count == old @count + other.count } else { identical(self, old self) }
+  claim if succeeds { @total_energy == old @total_energy + other.total_energy }
+  claim if succeeds { @error_bound >= old @error_bound + other.error_bound }
   claim succeeds
     == (other.dimension == @dimension and (old self).has_room_for(other.count, other.total_energy))
 
@@ -107,11 +116,11 @@ pub fn Sketch.energy_along(self, direction: [F64]) -> F64 fails Problem {
 }
 
 spec fn Sketch.has_room_for(self, count: Int, energy: F64) -> Bool {
-  @count + count <= Int.max_value() and not (@total_energy + energy > max_energy)
+  @count + count <= Int.max_value() and @total_energy + energy <= max_energy
 }
 
 fn Sketch.add_to_totals(edit self, count: Int, energy: F64) fails Problem {
-  proved require count >= 0
+  proved require count >= 0, energy >= 0.0
 
   new_count = @count.checked_add(count) else fail :too_many_vectors
   if @total_energy + energy > max_energy { fail :too_large }
@@ -120,7 +129,7 @@ fn Sketch.add_to_totals(edit self, count: Int, energy: F64) fails Problem {
 }
 
 fn Sketch.insert(edit self, take row: Row) {
-  proved require row.values.size == @dimension
+  proved require row.values.size == @dimension, @rows.size < @count
 
   // With twice as many rows as dimensions, rotating frees half of them and loses nothing. More rows
   // would only be slower.
@@ -177,6 +186,7 @@ pub Sketch is StandIn {
 
   fn from_stand_in(take saved: SavedSketch) -> Sketch? {
     SavedSketch { dimension, row_budget, count, total_energy, error_bound, .. } = saved
+    if saved.rows.any(values => values.any(x => x.is_nan())) { return none }
     rows = saved.rows.map(values => Row.of(values))
     if rows.size > min(min(row_budget, 2 * dimension), count) { return none }
     if rows.any(row => row.values.size != dimension) { return none }

@@ -7,7 +7,7 @@
 // really are orthogonal, which for ordinary data takes one.
 import math
 import ./eigen
-import ./vectors { energy_of }
+import ./vectors { Energy, energy_of }
 
 // Each pass resolves about 16 powers of ten in energy, and an F64 spans about 600.
 const max_passes = 64
@@ -21,7 +21,7 @@ const least_energy = 1e-290
 // This many sums fit in vector registers.
 const strip_width = 32
 
-pub data Row { values: List<F64>, energy: F64 }
+pub data Row { values: List<F64>, energy: Energy }
 
 pub fn Row.of(take values: List<F64>) -> Row {
   energy = energy_of(values)
@@ -34,9 +34,10 @@ pub fn rotate_to_principal(edit rows: List<Row>, dimension: Size) -> F64 {
   require rows.all(row => row.values.size == dimension)
   claim rows.size <= old rows.size
   claim every row in rows { row.values.size == dimension }
+  claim result >= 0.0
 
   // For each row, the energy that it would have if nothing had canceled.
-  var source_energies = rows.map(row => row.energy)
+  var source_energies = rows.map(row => F64(row.energy))
   var dropped_energy = 0.0
   for pass in 0..max_passes {
     dropped_energy += drop_noise(edit rows, edit source_energies)

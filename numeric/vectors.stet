@@ -1,8 +1,12 @@
 // Arithmetic on single vectors.
 import math
 
-// A vector's energy is its squared length.
-pub fn energy_of(vector: [F64]) -> F64 { math.dot(vector, vector) }
+// It may be infinite, but is never NaN.
+pub type Energy = F64 where it >= 0.0
+
+// A vector's energy is its squared length. Proofs can't see into `math.dot`, so the result is
+// checked against its type on every call, and a vector that holds a NaN causes a panic.
+pub fn energy_of(vector: [F64]) -> Energy { math.dot(vector, vector) }
 
 // Returns the vector of length 1 that points the same way, or none if the vector is all zeros.
 pub fn unit(vector: [F64]) -> List<F64>? {
