@@ -12,7 +12,7 @@ import bytes { Bytes }
 import json { Json }
 import math
 import ./basis
-import ./numeric/rotation { Row, rotate_to_principal }
+import ./numeric/rotation { Row, is_strongest_first, rotate_to_principal }
 import ./numeric/vectors { energy_of, unit }
 import ./problem { check_size, check_vector }
 
@@ -71,6 +71,13 @@ pub fn Sketch.row_count(self) -> Size {
 pub fn Sketch.add(edit self, vector: [F64]) fails Problem {
   claim if succeeds { @count == old @count + 1 } else { identical(self, old self) }
   claim if succeeds { @total_energy == old @total_energy + energy_of(vector) }
+
+  // The new vector is held as it came, and nothing is lost while there's room.
+  claim if succeeds { @rows.last() is some(row) and identical(row.values, vector) }
+  claim if succeeds and old @rows.size < @capacity() {
+    identical(@rows[..@rows.size - 1], old @rows) and @error_bound == old @error_bound
+  }
+
   claim succeeds
     == (vector.size == @dimension
       and vector.all(x => x.is_finite())
@@ -88,6 +95,13 @@ pub fn Sketch.merge(edit self, other: Sketch) fails Problem {
   claim if succeeds { @count == old @count + other.count } else { identical(self, old self) }
   claim if succeeds { @total_energy == old @total_energy + other.total_energy }
   claim if succeeds { @error_bound >= old @error_bound + other.error_bound }
+
+  // If there's room for both, the merge loses nothing.
+  claim if succeeds and old @rows.size + other.rows.size <= @capacity() {
+    identical(@rows, old @rows + other.rows)
+      and @error_bound == old @error_bound + other.error_bound
+  }
+
   claim succeeds
     == (other.dimension == @dimension and (old self).has_room_for(other.count, other.total_energy))
 
@@ -103,8 +117,7 @@ pub fn Sketch.leading(self, limit: Size) -> Basis {
   claim result.dimension == @dimension and result.directions.size <= min(limit, @row_budget)
   claim identical(result.error_bound, @error_bound)
 
-  var rows = copy @rows
-  _ = rotate_to_principal(edit rows, @dimension)  // What it drops is only rounding noise.
+  (rows, _) = @principal_rows()
   basis.of_rows(rows.first_items(limit), @dimension, @error_bound)
 }
 
@@ -131,31 +144,88 @@ fn Sketch.add_to_totals(edit self, count: Int, energy: F64) fails Problem {
 fn Sketch.insert(edit self, take row: Row) {
   proved require row.values.size == @dimension, @rows.size < @count
 
-  // With twice as many rows as dimensions, rotating frees half of them and loses nothing. More rows
-  // would only be slower.
-  capacity = min(@row_budget, 2 * @dimension)
-  if @rows.size >= capacity {
+  claim identical(@rows.last(), old row)
+
+  claim if old @rows.size < @capacity() {
+    identical(@rows, old @rows + [old row]) and @error_bound == old @error_bound
+  }
+
+  // All that's given up to make room goes into the bound.
+  claim if old @rows.size >= @capacity() {
+    (rotated, noise) = (old self).principal_rows()
+    @error_bound == old @error_bound + noise + shrink_loss(rotated, @capacity() / 2)
+  }
+
+  if @rows.size >= @capacity() {
     @error_bound += rotate_to_principal(edit @rows, @dimension)
-    @error_bound += shrink(edit @rows, capacity / 2)
+    @error_bound += shrink(edit @rows, @capacity() / 2)
   }
 
   @rows.push(row)
 }
 
+// With twice as many rows as dimensions, rotating frees half of them and loses nothing. More rows
+// would only be slower.
+fn Sketch.capacity(self) -> Size { min(@row_budget, 2 * @dimension) }
+
+// Returns a copy of the rows that's rotated to their principal directions, and the energy of the
+// rounding noise that it leaves out.
+fn Sketch.principal_rows(self) -> (List<Row>, F64) {
+  var rows = copy @rows
+  noise = rotate_to_principal(edit rows, @dimension)
+  (rows, noise)
+}
+
 // Takes the same energy from every row, just enough that at most `keep` have any left, and returns
 // that amount. The rows are orthogonal and strongest first, so no direction loses more than that.
 fn shrink(edit rows: List<Row>, keep: Size) -> F64 {
+  proved require is_strongest_first(rows)
+  claim rows.size <= min(keep, old rows.size)
+  claim result == shrink_loss(old rows, keep)
+
+  // No row is given up that's stronger than the reported loss, and the others lose just that much.
+  claim every row in (old rows)[rows.size..] { row.energy <= result }
+  claim if old rows.size <= keep {
+    identical(rows, old rows)
+  } else {
+    every i, row in rows { is_shrunk(row, from: (old rows)[i], loss: result) }
+  }
+
   if rows.size <= keep { return 0.0 }
 
   loss = rows[keep].energy
-  rows.truncate(keep)
-  rows.retain(row => row.energy > loss)
-  for edit row in rows {
-    factor = ((row.energy - loss) / row.energy).sqrt()
+  rows.truncate(rows[..keep].find_where(row => row.energy <= loss) else keep)
+  spec kept = rows
+  for at, edit row in rows {
+    invariant every i in 0..at { is_shrunk(rows[i], from: kept[i], loss: loss) }
+    invariant every i in at..rows.size { identical(rows[i], kept[i]) }
+
+    factor = shrink_factor(row.energy, loss)
     row = Row.of(row.values.map(x => x * factor))
   }
 
   loss
+}
+
+spec fn shrink_loss(rows: [Row], keep: Size) -> F64 {
+  if rows.size <= keep { 0.0 } else { rows[keep].energy }
+}
+
+spec fn is_shrunk(row: Row, from: Row, loss: F64) -> Bool {
+  from.energy > loss and row.values.size == from.values.size and every k, x in row.values {
+    identical(x, from.values[k] * shrink_factor(from.energy, loss))
+  }
+}
+
+// What to multiply a row by, to take `loss` from its energy.
+fn shrink_factor(energy: F64, loss: F64) -> F64 {
+  proved require 0.0 <= loss < energy
+  claim if energy.is_finite() { 0.0 <= result <= 1.0 }
+  claim if 1e-50 <= energy <= 1e50 {
+    (result * result * energy).is_near(energy - loss, 1e-14 * energy)
+  }
+
+  ((energy - loss) / energy).sqrt()
 }
 
 // What's written when a sketch is saved, or is sent somewhere to be merged.

@@ -28,12 +28,19 @@ pub fn Row.of(take values: List<F64>) -> Row {
   Row { values, energy }
 }
 
+pub spec fn is_strongest_first(rows: [Row]) -> Bool {
+  every i in 0..rows.size {
+    every j in i..rows.size { rows[i].energy >= rows[j].energy }
+  }
+}
+
 // Makes the rows orthogonal and puts the strongest first, without changing their total energy along
 // any direction. Rows that hold only rounding noise are dropped, and the result is their energy.
 pub fn rotate_to_principal(edit rows: List<Row>, dimension: Size) -> F64 {
   require rows.all(row => row.values.size == dimension)
   claim rows.size <= old rows.size
   claim every row in rows { row.values.size == dimension }
+  claim is_strongest_first(rows)
   claim result >= 0.0
 
   // For each row, the energy that it would have if nothing had canceled.
