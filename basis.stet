@@ -1,6 +1,6 @@
 // The leading directions of a sketch, and how a vector measures against them.
 import math
-import ./numeric/rotation { Row }
+import ./numeric/rotation { Row, is_strongest_first }
 import ./numeric/vectors { energy_of, subtract_multiple, unit }
 import ./problem { Problem, check_vector }
 
@@ -25,10 +25,15 @@ pub type Basis {
   claim every direction in @directions {
     direction.is_uncertain == (direction.energy < @error_bound)
   }
+  claim every direction in @directions { direction.energy > 0.0 }
+  claim every i in 0..@directions.size {
+    every j in i..@directions.size { @directions[i].energy >= @directions[j].energy }
+  }
 
 // The rows have been rotated to their principal directions.
 pub fn of_rows(rows: [Row], dimension: Size, error_bound: F64) -> Basis {
   require rows.all(row => row.values.size == dimension)
+  proved require is_strongest_first(rows), rows.all(row => row.energy > 0.0)
 
   directions = rows.map(row => {
     Direction { vector: axis_of(row), energy: row.energy, is_uncertain: row.energy < error_bound }

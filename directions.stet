@@ -74,7 +74,7 @@ pub fn Sketch.add(edit self, vector: [F64]) fails Problem {
 
   // The new vector is held as it came, and nothing is lost while there's room.
   claim if succeeds { @rows.last() is some(row) and identical(row.values, vector) }
-  claim if succeeds and old @rows.size < @capacity() {
+  claim if succeeds and old @rows.size < min(@row_budget, 2 * @dimension) {
     identical(@rows[..@rows.size - 1], old @rows) and @error_bound == old @error_bound
   }
 
@@ -97,7 +97,7 @@ pub fn Sketch.merge(edit self, other: Sketch) fails Problem {
   claim if succeeds { @error_bound >= old @error_bound + other.error_bound }
 
   // If there's room for both, the merge loses nothing.
-  claim if succeeds and old @rows.size + other.rows.size <= @capacity() {
+  claim if succeeds and old @rows.size + other.rows.size <= min(@row_budget, 2 * @dimension) {
     identical(@rows, old @rows + other.rows)
       and @error_bound == old @error_bound + other.error_bound
   }
@@ -116,6 +116,13 @@ pub fn Sketch.merge(edit self, other: Sketch) fails Problem {
 pub fn Sketch.leading(self, limit: Size) -> Basis {
   claim result.dimension == @dimension and result.directions.size <= min(limit, @row_budget)
   claim identical(result.error_bound, @error_bound)
+
+  // They're the first of the principal rows, which are strongest first, and none is skipped.
+  spec principal = @principal_rows().0
+
+  claim result.directions.size == min(limit, principal.size)
+  claim every i, direction in result.directions { direction.energy == principal[i].energy }
+  claim if limit > 0 and @rows.any(row => row.energy >= 1e-270) { not result.directions.is_empty() }
 
   (rows, _) = @principal_rows()
   basis.of_rows(rows.first_items(limit), @dimension, @error_bound)

@@ -18,6 +18,9 @@ const noise_share = 1e-24
 // Below this, a row's dot products lose their digits to underflow.
 const least_energy = 1e-290
 
+// Rows that hold less than this together may lose much of it to that limit.
+const faint_energy = 1e-270
+
 // This many sums fit in vector registers.
 const strip_width = 32
 
@@ -37,12 +40,39 @@ pub spec fn is_strongest_first(rows: [Row]) -> Bool {
 // Makes the rows orthogonal and puts the strongest first, without changing their total energy along
 // any direction. Rows that hold only rounding noise are dropped, and the result is their energy.
 pub fn rotate_to_principal(edit rows: List<Row>, dimension: Size) -> F64 {
-  require rows.all(row => row.values.size == dimension)
+  proved require rows.all(row => row.values.size == dimension)
   claim rows.size <= old rows.size
   claim every row in rows { row.values.size == dimension }
   claim is_strongest_first(rows)
+  claim every row in rows { row.energy >= least_energy }
+  claim is_conserved(held_energy(old rows), held_energy(rows))
+  claim if (old rows).any(row => row.energy >= faint_energy) { not rows.is_empty() }
   claim result >= 0.0
 
+  before = held_energy(rows)
+  prove if rows.any(row => row.energy >= faint_energy) { before >= faint_energy }
+  dropped_energy = make_orthogonal(edit rows, dimension)
+  rows.sort_by(row => -row.energy)
+  if not is_conserved(before, held_energy(rows)) { panic("a rotation should keep the energy") }
+
+  dropped_energy
+}
+
+pub fn held_energy(rows: [Row]) -> F64 {
+  claim every row in rows { row.energy <= result }
+  claim if rows.is_empty() { result == 0.0 }
+
+  rows.sum(row => F64(row.energy))
+}
+
+// Whether the energy stayed the same to one part in a million, which is far more than rounding
+// does.
+fn is_conserved(before: F64, after: F64) -> Bool {
+  after <= 1.000001 * before and (before <= 1.000001 * after or before < faint_energy)
+}
+
+// Returns the energy of the rows that it dropped.
+fn make_orthogonal(edit rows: List<Row>, dimension: Size) -> F64 {
   // For each row, the energy that it would have if nothing had canceled.
   var source_energies = rows.map(row => F64(row.energy))
   var dropped_energy = 0.0
@@ -53,10 +83,7 @@ pub fn rotate_to_principal(edit rows: List<Row>, dimension: Size) -> F64 {
 
     // The first pass always runs. Rows can arrive just within the tolerance, and shrinking them as
     // they are would lose slightly more energy than is reported.
-    if pass > 0 and are_orthogonal(rows, products, dimension) {
-      rows.sort_by(row => -row.energy)
-      return dropped_energy
-    }
+    if pass > 0 and are_orthogonal(rows, products, dimension) { return dropped_energy }
 
     rotation = eigen.eigenvectors(products, rows.size)
     mix(edit rows, rotation, dimension)
@@ -69,10 +96,11 @@ pub fn rotate_to_principal(edit rows: List<Row>, dimension: Size) -> F64 {
 // Returns the energy of the rows that it removed.
 fn drop_noise(edit rows: List<Row>, edit source_energies: List<F64>) -> F64 {
   require source_energies.size == rows.size
+  claim every row in rows { row.energy >= least_energy }
 
   var dropped_energy = 0.0
   for i in reverse 0..rows.size {
-    if rows[i].energy < max(noise_share * source_energies[i], least_energy) {
+    if rows[i].energy < least_energy or rows[i].energy < noise_share * source_energies[i] {
       dropped_energy += rows.swap_remove(i).energy
       _ = source_energies.swap_remove(i)
     }

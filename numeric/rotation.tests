@@ -31,6 +31,21 @@ test "the energy of a dropped row is reported" {
   expect rotate_to_principal(edit rows, 2).is_near(2e-26, 1e-30) and rows.size == 1
 }
 
+test is_conserved {
+  1.0, 1.0000001 => true
+  1.0, 0.9999999 => true
+  1.0, 1.00001   => false
+  1.0, 0.99999   => false
+  1e-270, 0.0    => false
+  9e-271, 0.0    => true
+}
+
+test "rows that are too faint to keep don't fail the check on the energy" {
+  strongest = each(1e-145, 2e-145, 1e-140, 1e-135, 2e-135)
+  faint = List.filled(500, [0.0, 9e-146].list())
+  expect rotated(faint + [[strongest, 0.0].list()]).size == Int(strongest * strongest >= 1e-290)
+}
+
 test "rows of any scale become orthogonal, and keep their covariance" (seed: u32) {
   var rng = random.new(seed)
   dimension = rng.between(1, 20)
