@@ -1,7 +1,7 @@
 // The leading directions of a sketch, and how a vector measures against them.
 import math
 import ./numeric/rotation { Row, is_strongest_first }
-import ./numeric/vectors { energy_of, subtract_multiple, unit }
+import ./numeric/vectors { Energy, energy_of, subtract_multiple, unit }
 import ./problem { Problem, check_vector }
 
 pub data Direction {
@@ -51,7 +51,9 @@ pub fn Basis.without_uncertain(self) -> Basis {
 
 // Returns how far the vector reaches along each direction.
 pub fn Basis.coordinates(self, vector: [F64]) -> List<F64> fails Problem {
-  claim if succeeds { result.size == @directions.size }
+  spec products = @directions.map(direction => math.dot(direction.vector, vector))
+  claim if not @fits(vector) { fails } else { succeeds == is_finite(products) }
+  claim if succeeds { identical(result, products) }
 
   check_vector(vector, @dimension)
   coordinates = @directions.map(direction => math.dot(direction.vector, vector))
@@ -62,6 +64,10 @@ pub fn Basis.coordinates(self, vector: [F64]) -> List<F64> fails Problem {
 // Returns the part of the vector that the directions don't explain. Its largest entries show which
 // sensors are out of line.
 pub fn Basis.residual(self, vector: [F64]) -> List<F64> fails Problem {
+  claim if succeeds { @fits(vector) and @fits(result) }
+  claim if @fits(vector) and @directions.is_empty() { succeeds and identical(result, vector) }
+  claim if @fits(vector) { succeeds or fails :too_large }
+
   var residual = copy vector
   for i, coordinate in @coordinates(vector) {
     subtract_multiple(edit residual, coordinate, @directions[i].vector)
@@ -74,11 +80,27 @@ pub fn Basis.residual(self, vector: [F64]) -> List<F64> fails Problem {
 // Returns the share of the vector's energy that the directions don't explain, from 0 if it lies
 // among them to 1 if it's orthogonal to them all. A vector of zeros scores 0.
 pub fn Basis.unexplained_share(self, vector: [F64]) -> F64 fails Problem {
+  claim if succeeds { 0.0 <= result <= 1.0 }
+  claim if not @fits(vector) { fails }
+  claim if @fits(vector) and vector.all(x => x == 0.0) { succeeds and result == 0.0 }
+  claim if succeeds and @directions.is_empty() and vector.any(x => x != 0.0) { result == 1.0 }
+
   check_vector(vector, @dimension)
   scaled = unit(vector) else return 0.0
+  share_of(energy_of(@residual(scaled)), energy_of(scaled))
+}
 
-  // When next to nothing is explained, rounding can take the ratio just over 1.
-  min(energy_of(@residual(scaled)) / energy_of(scaled), 1.0)
+// When next to nothing is explained, rounding can make the part larger than the whole.
+fn share_of(part: Energy, whole: Energy) -> F64 {
+  claim 0.0 <= result <= 1.0
+
+  if part < whole { part / whole } else { 1.0 }
+}
+
+spec fn Basis.fits(self, vector: [F64]) -> Bool { vector.size == @dimension and is_finite(vector) }
+
+spec fn is_finite(values: [F64]) -> Bool {
+  every x in values { x.is_finite() }
 }
 
 fn check_no_overflow(values: [F64]) fails Problem {

@@ -10,8 +10,15 @@ pub fn energy_of(vector: [F64]) -> Energy { math.dot(vector, vector) }
 
 // Returns the vector of length 1 that points the same way, or none if the vector is all zeros.
 pub fn unit(vector: [F64]) -> List<F64>? {
+  claim (result is none) == vector.all(x => x == 0.0)
+
   var largest = 0.0
-  for x in vector { largest = max(largest, x.abs()) }
+  for at, x in vector {
+    invariant not (largest < 0.0) and (largest == 0.0) == vector[..at].all(each => each == 0.0)
+
+    largest = max(largest, x.abs())
+  }
+
   if largest == 0.0 { return none }
 
   // Dividing by the largest entry first keeps the squares from overflowing or vanishing.
