@@ -12,7 +12,7 @@ import bytes { Bytes }
 import json { Json }
 import math
 import ./basis
-import ./numeric/rotation { Row, is_strongest_first, rotate_to_principal }
+import ./numeric/rotation { Row, held_energy, is_strongest_first, rotate_to_principal }
 import ./numeric/vectors { energy_of, unit }
 import ./problem { check_size, check_vector }
 
@@ -41,6 +41,7 @@ pub type Sketch {
 }
   claim @rows.size <= @row_budget
   claim every row in @rows { row.values.size == @dimension }
+  claim every row in @rows { row.is_measured() }
   claim @rows.size <= 2 * @dimension and @rows.size <= @count
   claim @count >= 0
   claim 0.0 <= @total_energy <= max_energy
@@ -149,7 +150,7 @@ fn Sketch.add_to_totals(edit self, count: Int, energy: F64) fails Problem {
 }
 
 fn Sketch.insert(edit self, take row: Row) {
-  proved require row.values.size == @dimension, @rows.size < @count
+  proved require row.values.size == @dimension, row.is_measured(), @rows.size < @count
 
   claim identical(@rows.last(), old row)
 
@@ -219,9 +220,12 @@ spec fn shrink_loss(rows: [Row], keep: Size) -> F64 {
 }
 
 spec fn is_shrunk(row: Row, from: Row, loss: F64) -> Bool {
-  from.energy > loss and row.values.size == from.values.size and every k, x in row.values {
-    identical(x, from.values[k] * shrink_factor(from.energy, loss))
-  }
+  from.energy > loss
+    and row.is_measured()
+    and row.values.size == from.values.size
+    and every k, x in row.values {
+      identical(x, from.values[k] * shrink_factor(from.energy, loss))
+    }
 }
 
 // What to multiply a row by, to take `loss` from its energy.
@@ -262,12 +266,15 @@ pub Sketch is StandIn {
   rejection = "must have rows that agree with its sizes and its totals"
 
   fn from_stand_in(take saved: SavedSketch) -> Sketch? {
+    claim if result is some(sketch) { identical(sketch.stand_in(), old saved) }
+    claim if result is some(sketch) { (old saved).has_totals_for(held_energy(sketch.rows)) }
+
     SavedSketch { dimension, row_budget, count, total_energy, error_bound, .. } = saved
     if saved.rows.any(values => values.any(x => x.is_nan())) { return none }
     rows = saved.rows.map(values => Row.of(values))
     if rows.size > min(min(row_budget, 2 * dimension), count) { return none }
     if rows.any(row => row.values.size != dimension) { return none }
-    if not saved.has_totals_for(rows.sum(row => row.energy)) { return none }
+    if not saved.has_totals_for(held_energy(rows)) { return none }
 
     Sketch { dimension, row_budget, count, total_energy, error_bound, rows }
   }
@@ -275,15 +282,27 @@ pub Sketch is StandIn {
 
 // Whether some stream could have these totals, and leave rows that hold this much energy. A NaN
 // fails the comparisons, so nothing gets in that would break a rotation.
-fn SavedSketch.has_totals_for(self, held_energy: F64) -> Bool {
+fn SavedSketch.has_totals_for(self, held: F64) -> Bool {
+  // Whatever the count says, the rows can't hold much more than the total, or much less if nothing
+  // could have been lost. Proofs about rounding need the range.
+  spec is_in_range = @count >= 0 and 0.0 <= held <= 1e50 and 1e-50 <= @total_energy <= 1e50
+  claim if result and is_in_range {
+    held <= 1.11 * @total_energy
+      and if @error_bound == 0.0 or @count == 0 { held >= 0.89 * @total_energy }
+  }
+
   // Rounding can move the rows and the total apart by about 2e-16 for each vector. This allows 50
   // times that, since to refuse a true sketch is to lose it, but a huge count is no excuse.
   rounding = min(1e-10 + 1e-14 * (F64(@count) + F64(@dimension)), 0.1) * @total_energy
 
   // The bound is energy that was taken out of the rows. It's also the most that's missing along
   // each of the orthogonal directions that the vectors span.
-  missing = @total_energy - held_energy
+  missing = @total_energy - held
   most_missing = F64(min(@dimension, @count)) * @error_bound
+  prove if is_in_range { 0.0 <= rounding <= 0.101 * @total_energy }
+  prove if is_in_range and @error_bound >= 0.0 { @error_bound - rounding >= -rounding }
+  prove if is_in_range and -rounding <= missing { held <= 1.11 * @total_energy }
+  prove if is_in_range and missing <= rounding { held >= 0.89 * @total_energy }
 
   0.0 <= @total_energy <= max_energy
     and @error_bound >= 0.0

@@ -31,6 +31,9 @@ pub fn Row.of(take values: List<F64>) -> Row {
   Row { values, energy }
 }
 
+// Whether the stored energy is up to date.
+pub spec fn Row.is_measured(self) -> Bool { @energy == energy_of(@values) }
+
 pub spec fn is_strongest_first(rows: [Row]) -> Bool {
   every i in 0..rows.size {
     every j in i..rows.size { rows[i].energy >= rows[j].energy }
@@ -40,9 +43,9 @@ pub spec fn is_strongest_first(rows: [Row]) -> Bool {
 // Makes the rows orthogonal and puts the strongest first, without changing their total energy along
 // any direction. Rows that hold only rounding noise are dropped, and the result is their energy.
 pub fn rotate_to_principal(edit rows: List<Row>, dimension: Size) -> F64 {
-  proved require rows.all(row => row.values.size == dimension)
+  proved require rows.all(row => row.values.size == dimension and row.is_measured())
   claim rows.size <= old rows.size
-  claim every row in rows { row.values.size == dimension }
+  claim every row in rows { row.values.size == dimension and row.is_measured() }
   claim is_strongest_first(rows)
   claim every row in rows { row.energy >= least_energy }
   claim is_conserved(held_energy(old rows), held_energy(rows))
