@@ -10,6 +10,12 @@ pub fn Exact.new(dimension: Size) -> Exact {
   Exact { count: 0, covariance: List.filled(dimension, List.filled(dimension, 0.0)) }
 }
 
+pub fn Exact.of(vectors: [List<F64>], dimension: Size) -> Exact {
+  var exact = Exact.new(dimension)
+  for vector in vectors { exact.add(vector) }
+  exact
+}
+
 pub fn Exact.add(edit self, vector: [F64]) {
   @count += 1
   for i, a in vector {
@@ -60,8 +66,13 @@ pub fn expect_small_bound(sketch: Sketch, exact: Exact, row_budget: Size) {
   }
 }
 
-// Recovers the sketch's whole covariance from its energy along the axes and between each two.
-fn covariance_of(sketch: Sketch) -> List<List<F64>> {
+// Recovers the sketch's whole covariance from its energy along the axes and between each two. With
+// many sensors that takes too long, so it's worked out from the rows that the sketch would save.
+pub fn covariance_of(sketch: Sketch) -> List<List<F64>> {
+  if sketch.dimension > 40 {
+    return Exact.of(sketch.stand_in().rows, sketch.dimension).covariance
+  }
+
   List.filled_by(sketch.dimension, i => List.filled_by(sketch.dimension, j => {
     if i == j { return energy_along_pair(sketch, i, j, 0.0) }
     (energy_along_pair(sketch, i, j, 1.0) - energy_along_pair(sketch, i, j, -1.0)) / 2.0

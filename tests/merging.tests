@@ -1,7 +1,8 @@
+import bytes
 import directions { Sketch }
 import random
 import ./exact { Exact, expect_small_bound, expect_within_bound }
-import ./streams { Shape, stream }
+import ./streams { Shape, merge_all, merged, stream }
 
 test "the promises hold however a stream is split up and merged" (seed: u32) {
   var rng = random.new(seed)
@@ -18,11 +19,33 @@ test "the promises hold however a stream is split up and merged" (seed: u32) {
     exact.add(vector)
   }
 
-  while sources.size > 1 {
-    source = sources.swap_remove(rng.below(sources.size))
-    sources[rng.below(sources.size)].merge(source)
+  sketch = merge_all(sources, edit rng)
+  expect_within_bound(sketch, exact)
+  expect_small_bound(sketch, exact, least_budget)
+}
+
+test "the promises hold when sketches of hundreds of sensors are merged" {
+  var rng = random.new(1)
+  (dimension, budget, count) = each((101, 7, 1000), (300, 20, 400))
+  vectors = stream(each(Shape.all), dimension, count, edit rng)
+  sketch = merged(vectors, dimension, budget, edit rng)
+  exact = Exact.of(vectors, dimension)
+  expect_within_bound(sketch, exact)
+  expect_small_bound(sketch, exact, budget)
+  expect bytes.try_decode<Sketch>(bytes.encode(sketch)) == sketch
+}
+
+// Each merge brings a little, so the result is the sum of many small errors.
+test "the promises hold along a chain of hundreds of merges" {
+  var rng = random.new(1), sketch = Sketch.new(50, 10)
+  vectors = stream(each(Shape.all), 50, 1400, edit rng)
+  for batch in vectors.chunks(7) {
+    var source = Sketch.new(50, 6)
+    for vector in batch { source.add(vector) }
+    sketch.merge(source)
   }
 
-  expect_within_bound(sources[0], exact)
-  expect_small_bound(sources[0], exact, least_budget)
+  exact = Exact.of(vectors, 50)
+  expect_within_bound(sketch, exact)
+  expect_small_bound(sketch, exact, 6)
 }

@@ -1,4 +1,5 @@
 // Streams of vectors, in the shapes that are hard for a sketch.
+import directions { Dimension, RowBudget, Sketch }
 import random
 
 pub type Shape =
@@ -31,4 +32,27 @@ pub fn stream(shape: Shape, dimension: Size, count: Size, edit rng: random.Rng) 
       }
     })
   })
+}
+
+// Deals the vectors out among several sketches, whose budgets are from `budget` to twice that, and
+// merges those in any order.
+pub fn merged(
+  vectors: [List<F64>],
+  dimension: Dimension,
+  budget: RowBudget,
+  edit rng: random.Rng,
+) -> Sketch {
+  var sources =
+    List.filled_by(rng.between(2, 6), _ => Sketch.new(dimension, rng.between(budget, 2 * budget)))
+  for vector in vectors { sources[rng.below(sources.size)].add(vector) }
+  merge_all(sources, edit rng)
+}
+
+pub fn merge_all(take sources: List<Sketch>, edit rng: random.Rng) -> Sketch {
+  while sources.size > 1 {
+    source = sources.swap_remove(rng.below(sources.size))
+    sources[rng.below(sources.size)].merge(source)
+  }
+
+  sources[0]
 }
