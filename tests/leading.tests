@@ -1,7 +1,7 @@
 import directions { Direction, Sketch }
 import random
-import ./exact { Exact, dot }
-import ./streams { Shape, stream }
+import ./exact { Exact, covariance_of, dot }
+import ./streams { Shape, any_shape, merged, stream }
 
 test "a sketch with no energy has no directions" {
   var sketch = Sketch.new(2, 4)
@@ -31,30 +31,49 @@ test "a direction is uncertain below the bound, and not at it or above it" {
   expect basis.without_uncertain().directions == basis.directions[..2 - Int(is_uncertain)]
 }
 
-test "the directions are orthonormal, and hold all that the sketch does" (seed: u32) {
-  var rng = random.new(seed)
-  dimension = rng.between(1, 8)
-  var sketch = Sketch.new(dimension, rng.between(1, 10)), exact = Exact.new(dimension)
-  for vector in stream(each(Shape.all), dimension, rng.between(1, 30), edit rng) {
-    sketch.add(vector)
-    exact.add(vector)
-  }
-
+fn expect_directions(sketch: Sketch, exact: Exact, edit rng: random.Rng) {
   found = sketch.leading(sketch.row_budget).directions
-  expect found.size <= dimension and found.is_sorted_by(direction => -direction.energy)
+  expect found.size <= sketch.dimension and found.is_sorted_by(direction => -direction.energy)
+  limit = rng.between(0, found.size)
+  expect sketch.leading(limit).directions == found[..limit]
 
   // Each row that's too faint to rotate is left out.
   rounding = exact.rounding() + F64(sketch.row_count()) * 1e-290
   for i, direction in found {
     expect dot(direction.vector, direction.vector).is_near(1.0, 1e-14)
+    expect direction.vector.max() == direction.vector.map(x => x.abs()).max()
     expect found[..i].all(other => dot(direction.vector, other.vector).is_near(0.0, 2e-11))
     missing = exact.energy_along(direction.vector) - direction.energy
     expect -rounding <= missing <= sketch.error_bound + rounding
   }
 
-  probe = List.filled_by(dimension, _ => rng.normal())
+  // Together they hold all that the sketch does, so no stronger direction was left out.
+  probe = List.filled_by(sketch.dimension, _ => rng.normal())
   along_probe = found.sum(direction => direction.energy * dot(direction.vector, probe).powi(2))
   expect sketch.energy_along(probe).is_near(along_probe / dot(probe, probe), rounding)
+
+  scaled = found.map(direction => direction.vector.map(x => x * direction.energy.sqrt()))
+  rebuilt = Exact.of(scaled, sketch.dimension).covariance
+  for i, row in covariance_of(sketch) {
+    for j, entry in row { expect rebuilt[i][j].is_near(entry, rounding) }
+  }
+}
+
+test "the directions are orthonormal, and hold all that the sketch does" (seed: u32) {
+  var rng = random.new(seed)
+  dimension = rng.between(1, 8)
+  var sketch = Sketch.new(dimension, rng.between(1, 10))
+  vectors = stream(each(Shape.all), dimension, rng.between(1, 30), edit rng)
+  for vector in vectors { sketch.add(vector) }
+  expect_directions(sketch, Exact.of(vectors, dimension), edit rng)
+}
+
+test "the directions of hundreds of sensors hold up too, after merges" (seed: u32) {
+  var rng = random.new(seed)
+  dimension = rng.between(100, 300)
+  vectors = stream(any_shape(edit rng), dimension, rng.between(50, 200), edit rng)
+  sketch = merged(vectors, dimension, rng.between(2, 24), edit rng)
+  expect_directions(sketch, Exact.of(vectors, dimension), edit rng)
 }
 
 test "two patterns are found among noisy sensors, and the rest is marked uncertain" {

@@ -2,7 +2,7 @@ import bytes
 import directions { Sketch }
 import random
 import ./exact { Exact, expect_small_bound, expect_within_bound }
-import ./streams { Shape, merge_all, merged, stream }
+import ./streams { Shape, any_shape, merge_all, merged, stream }
 
 test "the promises hold however a stream is split up and merged" (seed: u32) {
   var rng = random.new(seed)
@@ -24,10 +24,10 @@ test "the promises hold however a stream is split up and merged" (seed: u32) {
   expect_small_bound(sketch, exact, least_budget)
 }
 
-test "the promises hold when sketches of hundreds of sensors are merged" {
-  var rng = random.new(1)
-  (dimension, budget, count) = each((101, 7, 1000), (300, 20, 400))
-  vectors = stream(each(Shape.all), dimension, count, edit rng)
+test "the promises hold when sketches of hundreds of sensors are merged" (seed: u32) {
+  var rng = random.new(seed)
+  (dimension, budget) = (rng.between(100, 300), rng.between(1, 24))
+  vectors = stream(any_shape(edit rng), dimension, rng.between(100, 400), edit rng)
   sketch = merged(vectors, dimension, budget, edit rng)
   exact = Exact.of(vectors, dimension)
   expect_within_bound(sketch, exact)

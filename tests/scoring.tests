@@ -1,7 +1,7 @@
 import directions { Basis, Mismatch, Sketch }
 import random
 import ./exact { dot }
-import ./streams { Shape, stream }
+import ./streams { Shape, any_shape, merged, stream }
 
 // Its directions are [0.6, 0.8, 0] and [0, 0, 1].
 fn plane() -> Basis {
@@ -68,9 +68,50 @@ test "the coordinates and the score account for all of a vector's energy" (seed:
   for vector in stream(each(Shape.all), dimension, 20, edit rng) { sketch.add(vector) }
   basis = sketch.leading(rng.between(0, 8))
 
-  probe = List.filled_by(dimension, _ => rng.normal())
+  expect_measured(basis, List.filled_by(dimension, _ => rng.normal()))
+}
+
+test "vectors from hundreds of sensors are measured as the plain formulas say" (seed: u32) {
+  var rng = random.new(seed)
+  dimension = rng.between(100, 600)
+  vectors = stream(any_shape(edit rng), dimension, 40, edit rng)
+  basis = merged(vectors, dimension, rng.between(2, 10), edit rng).leading(rng.between(1, 12))
+
+  // One has little to do with the directions, and the other mostly lies among them.
+  expect_measured(basis, List.filled_by(dimension, _ => rng.normal()))
+  largest = vectors[39].map(x => x.abs()).max() else panic("it should have entries")
+  expect_measured(basis, vectors[39].map(x => x / largest))
+}
+
+fn expect_measured(basis: Basis, probe: [F64]) {
   coordinates = basis.coordinates(probe)
   share = basis.unexplained_share(probe)
   expect 0.0 <= share <= 1.0
   expect share.is_near(1.0 - dot(coordinates, coordinates) / dot(probe, probe), 1e-10)
+
+  rounding = 1e-14 * dot(probe, probe).sqrt()
+  expect coordinates.size == basis.directions.size
+  var rebuilt = basis.residual(probe)
+  expect share.is_near(dot(rebuilt, rebuilt) / dot(probe, probe), 1e-14)
+  for i, direction in basis.directions {
+    expect coordinates[i].is_near(dot(direction.vector, probe), rounding)
+    for at, x in direction.vector { rebuilt[at] += coordinates[i] * x }
+  }
+
+  for at, x in probe { expect rebuilt[at].is_near(x, rounding) }
+}
+
+// This is what a user relies on: scores that are low for the data that the sketch has seen.
+test "the directions explain as much of the stream as their energies promise" {
+  var rng = random.new(3)
+  vectors = stream(each(Shape.all), 400, 300, edit rng)
+  sketch = merged(vectors, 400, 12, edit rng)
+  basis = sketch.leading(each(1, 3, 12))
+
+  unexplained = vectors.sum(vector => basis.unexplained_share(vector) * dot(vector, vector))
+  most =
+    vectors.sum(vector => dot(vector, vector)) - basis.directions.sum(direction => direction.energy)
+  least = most - F64(basis.directions.size) * basis.error_bound
+  rounding = 1e-13 * sketch.total_energy
+  expect least - rounding <= unexplained <= most + rounding
 }

@@ -13,6 +13,9 @@ pub type Shape =
   | wild            // Every entry has a scale of its own.
   | vanishing       // Energies on both sides of underflow.
 
+// For a test that's too slow to try every shape with every seed.
+pub fn any_shape(edit rng: random.Rng) -> Shape { Shape.all[rng.below(Shape.all.size)] }
+
 pub fn stream(shape: Shape, dimension: Size, count: Size, edit rng: random.Rng) -> List<List<F64>> {
   patterns = List.filled_by(3, _ => List.filled_by(dimension, _ => rng.normal()))
   List.filled_by(count, n => {
