@@ -291,7 +291,7 @@ fn SavedSketch.has_totals_for(self, held: F64) -> Bool {
       and if @error_bound == 0.0 or @count == 0 { held >= 0.89 * @total_energy }
   }
 
-  // Rounding can move the rows and the total apart by about 2e-16 for each vector. This allows 50
+  // Rounding can move the rows and the total apart by about 5e-16 for each vector. This allows 20
   // times that, since to refuse a true sketch is to lose it, but a huge count is no excuse.
   rounding = min(1e-10 + 1e-14 * (F64(@count) + F64(@dimension)), 0.1) * @total_energy
 

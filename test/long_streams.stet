@@ -1,9 +1,11 @@
 // Checks the bound at sizes that are too slow for an ordinary test, against exact sums.
+import bytes
 import directions { Dimension, RowBudget, Sketch }
 import math { ExactSum }
 import random
 
 data OutsideBound { dimension: Int, missing: F64, error_bound: F64 }
+data NotReadBack { dimension: Int, count: Int }
 
 // Feeds the same 500 vectors `repeats` times, so that the true energies are cheap to work out.
 fn check(dimension: Dimension, row_budget: RowBudget, repeats: Int) {
@@ -17,7 +19,9 @@ fn check(dimension: Dimension, row_budget: RowBudget, repeats: Int) {
     for vector in vectors { sketch.add(vector) }
   }
 
-  // This is the allowance that README.md gives.
+  check_read_back(sketch)
+
+  // This is the allowance that README.md gives for ordinary streams.
   rounding = (1e-13 + 1e-16 * F64(sketch.count)) * sketch.total_energy
   kept = sketch.leading(row_budget).directions.map(direction => direction.vector)
   for probe in kept + vectors[..10] {
@@ -25,6 +29,32 @@ fn check(dimension: Dimension, row_budget: RowBudget, repeats: Int) {
     if not (-rounding <= missing <= sketch.error_bound + rounding) {
       fail OutsideBound { dimension, missing, error_bound: sketch.error_bound }
     }
+  }
+}
+
+// Rounding is worst when one strong vector is followed by the same faint one over and over, since
+// every step then rounds the same way.
+fn check_faint_repeats(dimension: Dimension, row_budget: RowBudget, faintness: F64, repeats: Int) {
+  var rng = random.new(1), sketch = Sketch.new(dimension, row_budget)
+  strong = List.filled_by(dimension, _ => rng.normal())
+  faint = strong.map(x => x * faintness)
+  sketch.add(strong)
+  for _ in 0..repeats { sketch.add(faint) }
+  check_read_back(sketch)
+
+  // This is the allowance that README.md gives for the worst streams.
+  rounding = (1e-13 + 1e-15 * F64(sketch.count)) * sketch.total_energy
+  energy = true_energy([strong], strong) + true_energy([faint], strong) * F64(repeats)
+  missing = energy - sketch.energy_along(strong)
+  if not (-rounding <= missing <= sketch.error_bound + rounding) {
+    fail OutsideBound { dimension, missing, error_bound: sketch.error_bound }
+  }
+}
+
+// The reader mustn't take a long stream's rounding for a contradiction.
+fn check_read_back(sketch: Sketch) {
+  if bytes.try_decode<Sketch>(bytes.encode(sketch)) is none {
+    fail NotReadBack { dimension: sketch.dimension, count: sketch.count }
   }
 }
 
@@ -38,4 +68,9 @@ fn main() {
   check(500, 32, repeats: 200)
   check(10_000, 16, repeats: 2)
   check(6, 12, repeats: 4000)  // Nothing is shrunk away here, so any error is rounding.
+  for step in 0..30 {
+    check_faint_repeats(6, 2, 3e-9 * 1.2.powi(step), repeats: 10_000)
+  }
+
+  check_faint_repeats(2, 2, 1e-8, repeats: 5_000_000)
 }
