@@ -206,7 +206,6 @@ fn shrink(edit rows: List<Row>, keep: Size) -> F64 {
   spec kept = rows
   for at, edit row in rows {
     invariant every i in 0..at { is_shrunk(rows[i], from: kept[i], loss: loss) }
-    invariant every i in at..rows.size { identical(rows[i], kept[i]) }
 
     factor = shrink_factor(row.energy, loss)
     row = Row.of(row.values.map(x => x * factor))

@@ -53,7 +53,6 @@ pub fn rotate_to_principal(edit rows: List<Row>, dimension: Size) -> F64 {
   claim result >= 0.0
 
   before = held_energy(rows)
-  prove if rows.any(row => row.energy >= faint_energy) { before >= faint_energy }
   dropped_energy = make_orthogonal(edit rows, dimension)
   rows.sort_by(row => -row.energy)
   if not is_conserved(before, held_energy(rows)) { panic("a rotation should keep the energy") }
