@@ -161,7 +161,9 @@ fn Sketch.insert(edit self, take row: Row) {
   // All that's given up to make room goes into the bound.
   claim if old @rows.size >= @capacity() {
     (rotated, noise) = (old self).principal_rows()
-    @error_bound == old @error_bound + noise + shrink_loss(rotated, @capacity() / 2)
+    keep = @capacity() / 2
+    @error_bound == old @error_bound + noise + shrink_loss(rotated, keep)
+      and are_shrunk(@rows[..@rows.size - 1], from: rotated, keep: keep)
   }
 
   if @rows.size >= @capacity() {
@@ -190,14 +192,7 @@ fn shrink(edit rows: List<Row>, keep: Size) -> F64 {
   proved require is_strongest_first(rows)
   claim rows.size <= min(keep, old rows.size)
   claim result == shrink_loss(old rows, keep)
-
-  // No row is given up that's stronger than the reported loss, and the others lose just that much.
-  claim every row in (old rows)[rows.size..] { row.energy <= result }
-  claim if old rows.size <= keep {
-    identical(rows, old rows)
-  } else {
-    every i, row in rows { is_shrunk(row, from: (old rows)[i], loss: result) }
-  }
+  claim are_shrunk(rows, from: old rows, keep: keep)
 
   if rows.size <= keep { return 0.0 }
 
@@ -216,6 +211,16 @@ fn shrink(edit rows: List<Row>, keep: Size) -> F64 {
 
 spec fn shrink_loss(rows: [Row], keep: Size) -> F64 {
   if rows.size <= keep { 0.0 } else { rows[keep].energy }
+}
+
+// No row is given up that's stronger than the reported loss, and the others lose just that much.
+spec fn are_shrunk(rows: [Row], from: [Row], keep: Size) -> Bool {
+  if from.size <= keep { return identical(rows, from) }
+
+  loss = shrink_loss(from, keep)
+  rows.size <= keep
+    and every i, row in rows { is_shrunk(row, from: from[i], loss: loss) }
+    and every row in from[rows.size..] { row.energy <= loss }
 }
 
 spec fn is_shrunk(row: Row, from: Row, loss: F64) -> Bool {

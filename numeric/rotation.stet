@@ -67,8 +67,7 @@ pub fn held_energy(rows: [Row]) -> F64 {
   rows.sum(row => F64(row.energy))
 }
 
-// Whether the energy stayed the same to one part in a million, which is far more than rounding
-// does.
+// Whether the energy stayed the same to one part in a million. Rounding changes it far less.
 fn is_conserved(before: F64, after: F64) -> Bool {
   after <= 1.000001 * before and (before <= 1.000001 * after or before < faint_energy)
 }
