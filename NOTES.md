@@ -12,6 +12,9 @@
 4. Up to rounding, it never misses more energy along a direction than the bound that it reports.
 5. A direction is marked uncertain exactly when it's weaker than that bound.
 6. One bad reading can't spoil my sketch: a call that's refused changes nothing.
+7. The bound never falls, and after a merge it's at least the two bounds together.
+8. The directions come strongest first, and a score is from 0 to 1.
+9. A sketch that the package wrote can always be read back.
 
 ## Other rules
 - A vector of zeros is accepted and counted.

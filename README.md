@@ -28,7 +28,7 @@ A direction that's weaker than `error_bound` is marked uncertain, since the sket
 
 - **Choosing a budget.** Half of it holds the main directions and the rest takes new vectors. For any k up to half the budget, the bound is at most the energy outside the best k directions, divided by `row_budget / 2 + 1 - k`. Four times the directions that you want is a good start. After a merge, the smallest budget is the one that counts.
 - **The mean isn't taken out.** If your sensors sit far from zero, subtract their usual levels first, or those become the first direction.
-- **Rounding** isn't part of the bound, and grows with the stream. In tests of up to two million vectors it stays under `(1e-13 + 1e-16 * count) * total_energy`.
+- **Rounding** isn't part of the bound, and grows with the stream. In tests of up to five million vectors it stays under `(1e-13 + 1e-15 * count) * total_energy`. The worst is one strong vector followed by the same faint one over and over.
 
 ## Calls
 | On a `Sketch` | What it does |
@@ -53,15 +53,40 @@ A call fails with a `Problem` for a vector of the wrong size, a NaN or an infini
 A vector takes about `dimension * row_budget + row_budget²` steps, on average. On one core of a server, bench/main.stet adds a vector of 500 numbers in about 15 µs with 32 rows and 240 µs with 128, and scores one in 2 µs.
 
 ## What's proved
-These cover every call that doesn't panic.
-- A sketch never holds more rows than its budget, and its budget never changes. (`leading` works on a temporary copy of the rows.)
+These cover every call that doesn't panic. Some rest on the checks in the next section.
+
+**Sizes and totals**
+- A sketch never holds more rows than its budget, its count or twice its dimension, and its budget never changes. (`leading` works on a temporary copy of the rows.)
 - The count starts at 0, and goes up by exactly 1 for each vector that's accepted, and by the other's count in a merge.
+- The total energy starts at 0, goes up by each vector's energy or the other's total, and stays from 0 to 1e300. That a vector's energy is its squared length is only tested.
 - `add` and `merge` are refused exactly when the size is wrong, an entry isn't finite, or the count or the total energy would be too large. A call that's refused changes nothing.
+
+**The bound**
+- It starts at 0, is never negative or NaN, and never falls. After a merge it's at least the two bounds together.
+- While there's room, `add` and `merge` keep every row as it came, and add no error of their own.
+- To make room, a sketch rotates its rows and shrinks them. The bound then grows by the shrink's loss, and by the noise that the rotation says it dropped. The shrink gives up no row that's stronger than that loss, and multiplies each of the others by the factor that takes that loss from it. The factor's accuracy is proved for energies from 1e-50 to 1e50.
+- The proofs stop at the rotation. That it keeps the energy along every direction, and reports its noise truly, is only tested. So the inequality under "The bound" isn't proved.
+
+**Directions and scores**
+- `leading` returns as many directions as were asked for, or all that the rotation finds if that's fewer. They have the highest energies of those, strongest first, and each energy is above 0.
 - A direction is marked uncertain exactly when its reported energy is under the sketch's bound, and `without_uncertain` removes just those.
+- Each coordinate is the vector's dot product with that direction. `coordinates` is refused exactly when the size is wrong, or an entry or a coordinate isn't finite.
+- A residual is finite, and has the vector's size.
+- A score is from 0 to 1, and never NaN. A vector of zeros scores 0, and with no directions any other score is 1.
+
+**Reading a saved sketch**
+- A sketch that's read keeps the limits above on its rows, its total and its bound.
+- Its rows hold at most 1.11 times its total energy, and if its bound or its count is 0, at least 0.89 times. That's proved for totals from 1e-50 to 1e50, and rows that hold up to 1e50. The much closer limits in NOTES.md are only tested.
+
+## What's checked on every call
+A check that fails is a panic. No input is known to cause one.
+- A vector's or a row's energy isn't negative or NaN. The proofs that the total, the bound and the score are never negative or NaN rest on this.
+- A rotation's rows become orthogonal within 64 passes.
+- A rotation keeps its rows' total energy to one part in a million, unless that's under 1e-270. So `leading` finds at least one direction if any row has that much.
 
 ## What's only tested
-- The bound itself. Sketches and merges are compared with the true covariance along all directions at once, on streams with ties, repeats, large offsets and scales from 1e-165 to 1e145.
-- The total energy, the directions and their energies, the coordinates, the residual and the score.
-- That a sketch reads back as it was written.
-
-The rotation checks on every call that its rows have become orthogonal, and panics if 64 passes don't get them there. No input is known to cause that.
+The streams in these tests have ties, repeats, large offsets and scales from 1e-165 to 1e145.
+- The bound itself, and that it's as small as "Choosing a budget" says when the k directions are axes. Sketches and merges of up to 300 sensors are compared with the true covariance along all directions at once. Longer streams, and 10,000 sensors, are checked along a few directions.
+- That the directions are orthonormal, have the right sign, and hold all that the sketch does, and that `energy_along` agrees with them, for up to 300 sensors.
+- The values of the residual and the score, and that an ordinary vector gets a score, for up to 600 sensors.
+- That every sketch reads back as it was written.
