@@ -31,6 +31,24 @@ test "a direction is uncertain below the bound, and not at it or above it" {
   expect basis.without_uncertain().directions == basis.directions[..2 - Int(is_uncertain)]
 }
 
+// The first sensor is a clock in milliseconds, and beside it the second looks like rounding noise.
+test "a direction is uncertain if a stronger one was left out as noise" {
+  var sketch = Sketch.new(3, 6)
+  for vector in [[1.8e12, 1.0, 0.0], [1.8e12, -1.0, 0.0], [0.0, 0.0, 0.1]] { sketch.add(vector) }
+  basis = sketch.leading(3)
+  expect basis.directions.map(direction => direction.is_uncertain) == [false, true]
+  expect basis.error_bound.is_near(2.0, 1e-6)
+}
+
+test "a direction is uncertain if a stronger one came in vectors too faint to keep" {
+  var sketch = Sketch.new(2, 4)
+  sketch.add([1.1e-145, 0.0])
+  for _ in 0..3 { sketch.add([0.0, 9e-146]) }
+  basis = sketch.leading(2)
+  expect basis.directions.map(direction => direction.is_uncertain) == [true]
+  expect basis.error_bound.is_near(2.43e-290, 1e-304)
+}
+
 fn expect_directions(sketch: Sketch, exact: Exact, edit rng: random.Rng) {
   found = sketch.leading(sketch.row_budget).directions
   expect found.size <= sketch.dimension and found.is_sorted_by(direction => -direction.energy)
