@@ -116,7 +116,12 @@ pub fn Sketch.merge(edit self, other: Sketch) fails Problem {
 // a copy of the rows, so keep the result if you have many vectors to measure against it.
 pub fn Sketch.leading(self, limit: Size) -> Basis {
   claim result.dimension == @dimension and result.directions.size <= min(limit, @row_budget)
-  claim identical(result.error_bound, @error_bound)
+
+  // The basis's bound also covers the noise that the rotation leaves out.
+  claim result.error_bound == @error_bound + @principal_rows().1
+  claim every direction in result.directions {
+    if direction.energy < @error_bound { direction.is_uncertain }
+  }
 
   // They're the first of the principal rows, which are strongest first, and none is skipped.
   spec principal = @principal_rows().0

@@ -40,16 +40,18 @@ pub fn expect_promises(sketch: Sketch, exact: Exact) {
   expect_small_bound(sketch, exact, sketch.row_budget)
 }
 
-// This covers every direction at once, because a matrix is positive definite exactly when its
-// energy is positive along all of them.
 pub fn expect_within_bound(sketch: Sketch, exact: Exact) {
   expect sketch.count == exact.count
   expect sketch.row_count() <= sketch.row_budget
   expect sketch.total_energy.is_near(exact.total_energy(), exact.rounding())
+  expect_covariance_within(covariance_of(sketch), exact, sketch.error_bound)
+}
 
-  kept = covariance_of(sketch)
+// This covers every direction at once, because a matrix is positive definite exactly when its
+// energy is positive along all of them.
+pub fn expect_covariance_within(kept: [List<F64>], exact: Exact, error_bound: F64) {
   expect exceeds(exact.covariance, kept, exact.rounding())
-  expect exceeds(kept, exact.covariance, sketch.error_bound + exact.rounding())
+  expect exceeds(kept, exact.covariance, error_bound + exact.rounding())
 }
 
 // A huge bound would pass the check above, so hold it to what Frequent Directions guarantees.

@@ -1,6 +1,6 @@
-import directions { Direction, Sketch }
+import directions { Basis, Direction, Sketch }
 import random
-import ./exact { Exact, covariance_of, dot }
+import ./exact { Exact, covariance_of, dot, expect_covariance_within }
 import ./streams { Shape, any_shape, merged, stream }
 
 test "a sketch with no energy has no directions" {
@@ -49,14 +49,36 @@ test "a direction is uncertain if a stronger one came in vectors too faint to ke
   expect basis.error_bound.is_near(2.43e-290, 1e-304)
 }
 
+// Judges a basis of all the directions by its own bound, as a user who kept only that would.
+fn expect_bound_covers_losses(basis: Basis, exact: Exact) {
+  kept = covariance_of_basis(basis)
+  expect_covariance_within(kept, exact, basis.error_bound)
+
+  // A loud sensor's rounding could hide all of a quiet one, so each is judged at its own scale too.
+  for i in 0..basis.dimension {
+    energy = exact.covariance[i][i]
+    rounding = 1e-10 * energy + F64.smallest_normal()
+    expect -rounding <= energy - kept[i][i] <= basis.error_bound + rounding
+  }
+}
+
+fn covariance_of_basis(basis: Basis) -> List<List<F64>> {
+  rows = basis.directions.map(direction => direction.vector.map(x => x * direction.energy.sqrt()))
+  Exact.of(rows, basis.dimension).covariance
+}
+
 fn expect_directions(sketch: Sketch, exact: Exact, edit rng: random.Rng) {
-  found = sketch.leading(sketch.row_budget).directions
+  basis = sketch.leading(sketch.row_budget)
+  expect_bound_covers_losses(basis, exact)
+
+  found = basis.directions
   expect found.size <= sketch.dimension and found.is_sorted_by(direction => -direction.energy)
   limit = rng.between(0, found.size)
   expect sketch.leading(limit).directions == found[..limit]
 
   // Each row that's too faint to rotate is left out.
   rounding = exact.rounding() + F64(sketch.row_count()) * 1e-290
+  expect sketch.error_bound <= basis.error_bound <= sketch.error_bound + rounding
   for i, direction in found {
     expect dot(direction.vector, direction.vector).is_near(1.0, 1e-14)
     expect direction.vector.max() == direction.vector.map(x => x.abs()).max()
@@ -70,8 +92,7 @@ fn expect_directions(sketch: Sketch, exact: Exact, edit rng: random.Rng) {
   along_probe = found.sum(direction => direction.energy * dot(direction.vector, probe).powi(2))
   expect sketch.energy_along(probe).is_near(along_probe / dot(probe, probe), rounding)
 
-  scaled = found.map(direction => direction.vector.map(x => x * direction.energy.sqrt()))
-  rebuilt = Exact.of(scaled, sketch.dimension).covariance
+  rebuilt = covariance_of_basis(basis)
   for i, row in covariance_of(sketch) {
     for j, entry in row { expect rebuilt[i][j].is_near(entry, rounding) }
   }

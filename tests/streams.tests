@@ -7,6 +7,7 @@ pub type Shape =
   | few_patterns  // Three patterns and a little noise, which is what a sketch is meant for.
   | exactly_flat  // The same with no noise, so most rows cancel.
   | far_from_zero
+  | with_clock      // One sensor is so large that the others can pass for rounding noise.
   | axes            // Equal energies, which tie.
   | small_integers  // Repeats and zeros.
   | growing         // Each vector outweighs all that came before it.
@@ -27,6 +28,7 @@ pub fn stream(shape: Shape, dimension: Size, count: Size, edit rng: random.Rng) 
         :few_patterns => signal + 0.05 * rng.normal()
         :exactly_flat => signal
         :far_from_zero => 1e9 + signal
+        :with_clock => if i == 0 { 1.8e12 + F64(n) } else { signal }
         :axes => if i == n % dimension { 1.0 } else { 0.0 }
         :small_integers => F64(rng.between(-1, 1))
         :growing => rng.normal() * 1e20.pow(F64(n) / F64(count))
