@@ -9,8 +9,8 @@
 1. My sketch never holds more rows than its budget, even partway through a merge.
 2. The count is exactly the number of vectors that were accepted, here or by a sketch that was merged in.
 3. Up to rounding, the sketch never shows more energy along a direction than my vectors had.
-4. Up to rounding, it never misses more energy along a direction than the bound that it reports.
-5. A direction is marked uncertain exactly when it's weaker than that bound.
+4. Up to rounding, it never misses more energy along a direction than the bound that it reports. Nor does a basis of all its directions.
+5. A direction is marked uncertain exactly when it's weaker than its basis's bound, which is at least the sketch's.
 6. One bad reading can't spoil my sketch: a call that's refused changes nothing.
 7. The bound never falls, and after a merge it's at least the two bounds together.
 8. The directions come strongest first, and a score is from 0 to 1.
@@ -20,6 +20,6 @@
 - A vector of zeros is accepted and counted.
 - A direction's sign is chosen so that its largest entry is positive.
 - A sketch uses at most twice its dimension in rows, whatever its budget, since that already loses nothing.
-- A direction that's 1e12 times shorter than the vectors that it's mixed into, or has an energy under 1e-290, is treated as rounding noise. When the sketch drops it to make room, its energy goes into the bound.
+- A direction that's 1e12 times shorter than the vectors that it's mixed into, or has an energy under 1e-290, is treated as rounding noise. Its energy goes into the sketch's bound when it's dropped to make room, and into the basis's bound when `leading` leaves it out.
 - A merge can't tell whether two sketches saw the same vectors, so those are counted twice.
 - A saved sketch whose rows contradict its sizes or totals isn't read. The energy that its rows are missing from the total has to be at least its bound, and at most the bound times its dimension or its count, whichever is smaller. Rounding is allowed `1e-10 + 1e-14 * (count + dimension)` of the total, and never over a tenth. There's no checksum, so other damage goes unnoticed.

@@ -24,7 +24,7 @@ The *energy* along a direction is the sum of the squares of the vectors' coordin
 
     true energy - error_bound <= the sketch's energy <= true energy
 
-A direction that's weaker than `error_bound` is marked uncertain, since the sketch may have lost a stronger one.
+A direction that's weaker than `error_bound` is marked uncertain, since the sketch may have lost a stronger one. That's the basis's `error_bound`, which is the sketch's plus any rounding noise that `leading` left out.
 
 - **Choosing a budget.** Half of it holds the main directions and the rest takes new vectors. For any k up to half the budget, the bound is at most the energy outside the best k directions, divided by `row_budget / 2 + 1 - k`. Four times the directions that you want is a good start. After a merge, the smallest budget is the one that counts.
 - **The mean isn't taken out.** If your sensors sit far from zero, subtract their usual levels first, or those become the first direction.
@@ -43,6 +43,7 @@ A direction that's weaker than `error_bound` is marked uncertain, since the sket
 | On a `Basis` | What it does |
 |-|-|
 | `directions` | Lists each one's unit `vector`, its `energy` and `is_uncertain`, strongest first. |
+| `error_bound` | Says how strong a direction has to be, not to be marked uncertain. |
 | `without_uncertain()` | Returns the basis without its uncertain directions. |
 | `coordinates(vector)` | Returns how far the vector reaches along each direction. |
 | `unexplained_share(vector)` | Scores the share of its energy that the directions don't explain, from 0 to 1. |
@@ -69,7 +70,7 @@ These cover every call that doesn't panic. Some rest on the checks in the next s
 
 **Directions and scores**
 - `leading` returns as many directions as were asked for, or all that the rotation finds if that's fewer. They have the highest energies of those, strongest first, and each energy is above 0.
-- A direction is marked uncertain exactly when its reported energy is under the sketch's bound, and `without_uncertain` removes just those.
+- A basis's bound is the sketch's, plus the noise that the rotation says it dropped. A direction is marked uncertain exactly when its reported energy is under that, and `without_uncertain` removes just those.
 - Each coordinate is the vector's dot product with that direction. `coordinates` is refused exactly when the size is wrong, or an entry or a coordinate isn't finite.
 - A residual is finite, and has the vector's size.
 - A score is from 0 to 1, and never NaN. A vector of zeros scores 0, and with no directions any other score is 1.

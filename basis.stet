@@ -19,6 +19,8 @@ pub data Direction {
 pub type Basis {
   pub readonly dimension: Size,
   pub readonly directions: List<Direction>,
+
+  // The sketch's bound, plus the energy that was left out of the directions as rounding noise.
   pub readonly error_bound: F64,
 }
   claim every direction in @directions { direction.vector.size == @dimension }

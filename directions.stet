@@ -130,8 +130,8 @@ pub fn Sketch.leading(self, limit: Size) -> Basis {
   claim every i, direction in result.directions { direction.energy == principal[i].energy }
   claim if limit > 0 and @rows.any(row => row.energy >= 1e-270) { not result.directions.is_empty() }
 
-  (rows, _) = @principal_rows()
-  basis.of_rows(rows.first_items(limit), @dimension, @error_bound)
+  (rows, noise) = @principal_rows()
+  basis.of_rows(rows.first_items(limit), @dimension, @error_bound + noise)
 }
 
 // Returns the sketch's energy along a direction, which may have any length but zero.
