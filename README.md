@@ -65,6 +65,7 @@ These cover every call that doesn't panic. Some rest on the checks in the next s
 **The bound**
 - It starts at 0, is never negative or NaN, and never falls. After a merge it's at least the two bounds together.
 - While there's room, `add` and `merge` keep every row as it came, and add no error of their own.
+- A merge puts in each of the other's rows once, by the step that `add` uses. That a full sketch does nothing else to its rows between those steps is only tested.
 - To make room, a sketch rotates its rows and shrinks them. The bound then grows by the shrink's loss, and by the noise that the rotation says it dropped. The shrink gives up no row that's stronger than that loss, and multiplies each of the others by the factor that takes that loss from it. The factor's accuracy is proved for energies from 1e-50 to 1e50.
 - The proofs stop at the rotation. That it keeps the energy along every direction, and reports its noise truly, is only tested. So the inequality under "The bound" isn't proved.
 

@@ -79,6 +79,10 @@ pub fn Sketch.add(edit self, vector: [F64]) fails Problem {
     identical(@rows[..@rows.size - 1], old @rows) and @error_bound == old @error_bound
   }
 
+  claim if succeeds and old @rows.size >= min(@row_budget, 2 * @dimension) {
+    @has_made_room_in(old self)
+  }
+
   claim succeeds
     == (vector.size == @dimension
       and vector.all(x => x.is_finite())
@@ -96,6 +100,12 @@ pub fn Sketch.merge(edit self, other: Sketch) fails Problem {
   claim if succeeds { @count == old @count + other.count } else { identical(self, old self) }
   claim if succeeds { @total_energy == old @total_energy + other.total_energy }
   claim if succeeds { @error_bound >= old @error_bound + other.error_bound }
+
+  // Each of the other's rows goes in once, however full this sketch is.
+  claim if succeeds { Sketch.insert.calls.size == other.rows.size }
+  claim if succeeds {
+    every row in other.rows { Sketch.insert(_, row) called }
+  }
 
   // If there's room for both, the merge loses nothing.
   claim if succeeds and old @rows.size + other.rows.size <= min(@row_budget, 2 * @dimension) {
@@ -163,13 +173,7 @@ fn Sketch.insert(edit self, take row: Row) {
     identical(@rows, old @rows + [old row]) and @error_bound == old @error_bound
   }
 
-  // All that's given up to make room goes into the bound.
-  claim if old @rows.size >= @capacity() {
-    (rotated, noise) = (old self).principal_rows()
-    keep = @capacity() / 2
-    @error_bound == old @error_bound + noise + shrink_loss(rotated, keep)
-      and are_shrunk(@rows[..@rows.size - 1], from: rotated, keep: keep)
-  }
+  claim if old @rows.size >= @capacity() { @has_made_room_in(old self) }
 
   if @rows.size >= @capacity() {
     @error_bound += rotate_to_principal(edit @rows, @dimension)
@@ -177,6 +181,16 @@ fn Sketch.insert(edit self, take row: Row) {
   }
 
   @rows.push(row)
+}
+
+// Whether the rows before the newest are what's left of a full sketch's, and all that was given up
+// went into the bound.
+spec fn Sketch.has_made_room_in(self, full: Sketch) -> Bool {
+  (rotated, noise) = full.principal_rows()
+  keep = full.capacity() / 2
+  not @rows.is_empty()
+    and @error_bound == full.error_bound + noise + shrink_loss(rotated, keep)
+    and are_shrunk(@rows[..@rows.size - 1], from: rotated, keep: keep)
 }
 
 // With twice as many rows as dimensions, rotating frees half of them and loses nothing. More rows
