@@ -88,7 +88,7 @@ A check that fails is a panic. No input is known to cause one.
 
 ## What's only tested
 The streams in these tests have ties, repeats, large offsets and scales from 1e-165 to 1e145.
-- The bound itself, and that it's as small as "Choosing a budget" says when the k directions are axes. Sketches and merges of up to 300 sensors are compared with the true covariance along all directions at once. Longer streams, and 10,000 sensors, are checked along a few directions.
+- The bound itself, for a sketch and for a basis of all its directions, and that it's as small as "Choosing a budget" says: against the best k directions for up to 20 sensors, and the best k axes beyond that. Sketches and merges of up to 300 sensors are compared with the true covariance along all directions at once. Longer streams, and 10,000 sensors, are checked along a few directions.
 - That the directions are orthonormal, have the right sign, and hold all that the sketch does, and that `energy_along` agrees with them, for up to 300 sensors.
 - The values of the residual and the score, and that an ordinary vector gets a score, for up to 600 sensors.
 - That every sketch reads back as it was written.

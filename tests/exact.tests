@@ -57,9 +57,15 @@ pub fn expect_covariance_within(kept: [List<F64>], exact: Exact, error_bound: F6
 // A huge bound would pass the check above, so hold it to what Frequent Directions guarantees.
 // That's the energy outside the best k directions over (budget / 2 + 1 - k), and k axes leave at
 // least as much outside as the best directions do.
-// Each vector that's too faint to rotate may add its own energy as well.
 pub fn expect_small_bound(sketch: Sketch, exact: Exact, row_budget: Size) {
-  var outside = List.filled_by(sketch.dimension, i => exact.covariance[i][i]).sorted()
+  energies = List.filled_by(sketch.dimension, i => exact.covariance[i][i])
+  expect_small_bound_for(energies, sketch, exact, row_budget)
+}
+
+// The energies are along orthogonal directions that span the stream. Each vector that's too faint
+// to rotate may add its own energy as well.
+pub fn expect_small_bound_for(energies: [F64], sketch: Sketch, exact: Exact, row_budget: Size) {
+  var outside = energies.sorted()
   too_faint = F64(exact.count) * 1e-290
   for k in 0..=row_budget / 2 {
     guaranteed = outside.sum() / F64(row_budget / 2 + 1 - k)

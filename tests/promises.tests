@@ -1,7 +1,7 @@
 import directions { Sketch }
 import random
-import ./exact { Exact, expect_promises }
-import ./streams { Shape, stream }
+import ./exact { Exact, expect_promises, expect_small_bound_for, expect_within_bound }
+import ./streams { Shape, merged, stream, stream_with_energies }
 
 test "the promises hold after every vector" (seed: u32) {
   var rng = random.new(seed)
@@ -23,6 +23,23 @@ test "the promises hold for longer vectors and streams" {
   }
 
   expect_promises(sketch, exact)
+}
+
+test "the bound is as small as promised when the best directions aren't axes" (seed: u32) {
+  var rng = random.new(seed)
+  (dimension, budget, decay) = (rng.between(2, 20), rng.between(1, 16), rng.float())
+  energies = List.filled_by(dimension, k => decay.powi(k))
+  var vectors = stream_with_energies(energies, dimension, 60)
+  rng.shuffle(edit vectors)
+  exact = Exact.of(vectors, dimension)
+  expect exact.total_energy().is_near(energies.sum(), exact.rounding())
+
+  var single = Sketch.new(dimension, budget)
+  for vector in vectors { single.add(vector) }
+  for sketch in [single, merged(vectors, dimension, budget, edit rng)] {
+    expect_within_bound(sketch, exact)
+    expect_small_bound_for(energies, sketch, exact, budget)
+  }
 }
 
 // Keeping the strongest rows without shrinking them would throw this direction away every time.

@@ -1,5 +1,6 @@
 // Streams of vectors, in the shapes that are hard for a sketch.
 import directions { Dimension, RowBudget, Sketch }
+import math { pi }
 import random
 
 pub type Shape =
@@ -37,6 +38,26 @@ pub fn stream(shape: Shape, dimension: Size, count: Size, edit rng: random.Rng) 
       }
     })
   })
+}
+
+// A stream whose principal directions are waves across the sensors, with just these energies. There
+// can't be more energies than sensors or vectors.
+pub fn stream_with_energies(energies: [F64], dimension: Size, count: Size) -> List<List<F64>> {
+  directions = List.filled_by(energies.size, k => wave(k, dimension))
+  var vectors = List.filled(count, List.filled(dimension, 0.0))
+  for k, energy in energies {
+    for n, weight in wave(k, count) {
+      for i, x in directions[k] { vectors[n][i] += energy.sqrt() * weight * x }
+    }
+  }
+
+  vectors
+}
+
+// Waves of different frequencies below their size are orthonormal.
+fn wave(frequency: Int, size: Size) -> List<F64> {
+  height = (if frequency == 0 { 1.0 } else { 2.0 }).sqrt() / F64(size).sqrt()
+  List.filled_by(size, i => height * (pi * F64(frequency) * (F64(i) + 0.5) / F64(size)).cos())
 }
 
 // Deals the vectors out among several sketches, whose budgets are from `budget` to twice that, and
