@@ -31,6 +31,12 @@ test "the energy of a dropped row is reported" {
   expect rotate_to_principal(edit rows, 2).is_near(2e-26, 1e-30) and rows.size == 1
 }
 
+test "a direction is noise once it's 1e12 times shorter than the rows that it's mixed into" {
+  (length, count) = each((1.1e-12, 2), (0.9e-12, 1))
+  weak = length / 2.0.sqrt()  // Each row holds half of its energy.
+  expect rotated([[1.0, weak], [1.0, -weak]]).size == count
+}
+
 test is_conserved {
   1.0, 1.0000001 => true
   1.0, 0.9999999 => true

@@ -1,4 +1,4 @@
-import directions { Sketch }
+import directions { Sketch, max_energy }
 import random
 import ./exact { Exact, expect_promises, expect_small_bound_for, expect_within_bound }
 import ./streams { Shape, merged, stream, stream_with_energies }
@@ -40,6 +40,18 @@ test "the bound is as small as promised when the best directions aren't axes" (s
     expect_within_bound(sketch, exact)
     expect_small_bound_for(energies, sketch, exact, budget)
   }
+}
+
+test "the promises hold right up to the most energy that a sketch takes" (seed: u32) {
+  var rng = random.new(seed)
+  dimension = rng.between(1, 8)
+  unscaled = stream(each(Shape.noise, :exactly_flat, :with_clock, :wild), dimension, 30, edit rng)
+  factor = 0.999 * max_energy.sqrt() / Exact.of(unscaled, dimension).total_energy().sqrt()
+  vectors = unscaled.map(vector => vector.map(x => x * factor))
+
+  var sketch = Sketch.new(dimension, rng.between(1, 10))
+  for vector in vectors { sketch.add(vector) }
+  expect_promises(sketch, Exact.of(vectors, dimension))
 }
 
 // Keeping the strongest rows without shrinking them would throw this direction away every time.
