@@ -28,7 +28,7 @@ A direction that's weaker than `error_bound` is marked uncertain, since the sket
 
 - **Choosing a budget.** Half of it holds the main directions and the rest takes new vectors. For any k up to half the budget, the bound is at most the energy outside the best k directions, divided by `row_budget / 2 + 1 - k`. Four times the directions that you want is a good start. After a merge, the smallest budget is the one that counts.
 - **The mean isn't taken out.** If your sensors sit far from zero, subtract their usual levels first, or those become the first direction.
-- **Rounding** isn't part of the bound, and grows with the stream. In tests of up to five million vectors it stays under `(1e-13 + 1e-15 * count) * total_energy`. The worst is one strong vector followed by the same faint one over and over.
+- **Rounding** isn't part of the bound, and grows with the stream and the dimension. In tests of up to five million vectors or a million sensors it stays under `(1e-13 + 1e-15 * count + 1e-17 * dimension) * total_energy`. The worst cases are one strong vector followed by the same faint one over and over, and sensors that all read the same.
 
 ## Calls
 | On a `Sketch` | What it does |
@@ -88,7 +88,7 @@ A check that fails is a panic. No input is known to cause one.
 
 ## What's only tested
 The streams in these tests have ties, repeats, large offsets and scales from 1e-165 to 1e145.
-- The bound itself, for a sketch and for a basis of all its directions, and that it's as small as "Choosing a budget" says: against the best k directions for up to 20 sensors, and the best k axes beyond that. Sketches and merges of up to 300 sensors are compared with the true covariance along all directions at once. Longer streams, and 10,000 sensors, are checked along a few directions.
+- The bound itself, for a sketch and for a basis of all its directions, and that it's as small as "Choosing a budget" says: against the best k directions for up to 20 sensors, and the best k axes beyond that. Sketches and merges of up to 300 sensors are compared with the true covariance along all directions at once. Longer streams, and up to a million sensors, are checked along a few directions.
 - That the directions are orthonormal, have the right sign, and hold all that the sketch does, and that `energy_along` agrees with them, for up to 300 sensors.
 - The values of the residual and the score, and that an ordinary vector gets a score, for up to 600 sensors.
 - That every sketch reads back as it was written.

@@ -21,14 +21,12 @@ fn check(dimension: Dimension, row_budget: RowBudget, repeats: Int) {
 
   check_read_back(sketch)
 
-  // This is the allowance that README.md gives for ordinary streams.
+  // Ordinary streams are held to a tenth of the drift that README.md allows.
   rounding = (1e-13 + 1e-16 * F64(sketch.count)) * sketch.total_energy
   kept = sketch.leading(row_budget).directions.map(direction => direction.vector)
   for probe in kept + vectors[..10] {
     missing = true_energy(vectors, probe) * F64(repeats) - sketch.energy_along(probe)
-    if not (-rounding <= missing <= sketch.error_bound + rounding) {
-      fail OutsideBound { dimension, missing, error_bound: sketch.error_bound }
-    }
+    check_missing(sketch, missing, rounding)
   }
 }
 
@@ -42,12 +40,28 @@ fn check_faint_repeats(dimension: Dimension, row_budget: RowBudget, faintness: F
   for _ in 0..repeats { sketch.add(faint) }
   check_read_back(sketch)
 
-  // This is the allowance that README.md gives for the worst streams.
+  // This is README.md's allowance, without its part for long vectors.
   rounding = (1e-13 + 1e-15 * F64(sketch.count)) * sketch.total_energy
   energy = true_energy([strong], strong) + true_energy([faint], strong) * F64(repeats)
-  missing = energy - sketch.energy_along(strong)
+  check_missing(sketch, energy - sketch.energy_along(strong), rounding)
+}
+
+// The terms of a dot product all round the same way too, when every sensor has the same reading.
+fn check_level_vectors(dimension: Dimension, level: F64) {
+  var sketch = Sketch.new(dimension, 2)
+  vector = List.filled(dimension, level)
+  for _ in 0..3 { sketch.add(vector) }
+  check_read_back(sketch)
+
+  // This is README.md's allowance.
+  rounding = (1e-13 + 1e-15 * F64(sketch.count) + 1e-17 * F64(dimension)) * sketch.total_energy
+  energy = F64(sketch.count * dimension) * level * level
+  check_missing(sketch, energy - sketch.energy_along(vector), rounding)
+}
+
+fn check_missing(sketch: Sketch, missing: F64, rounding: F64) {
   if not (-rounding <= missing <= sketch.error_bound + rounding) {
-    fail OutsideBound { dimension, missing, error_bound: sketch.error_bound }
+    fail OutsideBound { dimension: sketch.dimension, missing, error_bound: sketch.error_bound }
   }
 }
 
@@ -73,4 +87,5 @@ fn main() {
   }
 
   check_faint_repeats(2, 2, 1e-8, repeats: 5_000_000)
+  for step in 0..60 { check_level_vectors(1_000_000, 0.1 + 0.013 * F64(step)) }
 }
