@@ -27,7 +27,8 @@ The *energy* along a direction is the sum of the squares of the vectors' coordin
 A direction that's weaker than `error_bound` is marked uncertain, since the sketch may have lost a stronger one. That's the basis's `error_bound`, which is the sketch's plus any rounding noise that `leading` left out.
 
 - **Choosing a budget.** Half of it holds the main directions and the rest takes new vectors. For any k up to half the budget, the bound is at most the energy outside the best k directions, divided by `row_budget / 2 + 1 - k`. Four times the directions that you want is a good start. After a merge, the smallest budget is the one that counts.
-- **The mean isn't taken out.** If your sensors sit far from zero, subtract their usual levels first, or those become the first direction.
+- **The mean isn't taken out.** If your sensors sit far from zero, subtract their usual levels first, or those become the first direction, and even a broken sensor scores near 0.
+- **Sensors that depend exactly on others,** such as a total beside its parts, can leave a direction that's only rounding, and yet is above a bound that's near 0. Leave such a sensor out, or ask for no more directions than the readings can have.
 - **Rounding** isn't part of the bound, and grows with the stream and the dimension. In tests of up to five million vectors or a million sensors it stays under `(1e-13 + 1e-15 * count + 1e-17 * dimension) * total_energy`. The worst cases are one strong vector followed by the same faint one over and over, and sensors that all read the same.
 
 ## Calls
@@ -78,7 +79,7 @@ These cover every call that doesn't panic. Some rest on the checks in the next s
 
 **Reading a saved sketch**
 - A sketch that's read keeps the limits above on its rows, its total and its bound.
-- Its rows hold at most 1.11 times its total energy, and if its bound or its count is 0, at least 0.89 times. That's proved for totals from 1e-50 to 1e50, and rows that hold up to 1e50. The much closer limits in NOTES.md are only tested.
+- Its rows hold at most 1.11 times its total energy, and if its bound or its count is 0, at least 0.89 times. That's proved for totals from 1e-50 to 1e50, and rows that hold up to 1e50. Adding up what the rows hold, and the much closer limits in NOTES.md, are only tested.
 
 ## What's checked on every call
 A check that fails is a panic. No input is known to cause one.
