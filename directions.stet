@@ -101,11 +101,9 @@ pub fn Sketch.merge(edit self, other: Sketch) fails Problem {
   claim if succeeds { @total_energy == old @total_energy + other.total_energy }
   claim if succeeds { @error_bound >= old @error_bound + other.error_bound }
 
-  // Each of the other's rows goes in once, however full this sketch is.
+  // Each of the other's rows goes in once and in order, however full this sketch is.
   claim if succeeds { Sketch.insert.calls.size == other.rows.size }
-  claim if succeeds {
-    every row in other.rows { Sketch.insert(_, row) called }
-  }
+  claim before Sketch.insert(_, row) { identical(other.rows.get(Sketch.insert.calls.size), row) }
 
   // If there's room for both, the merge loses nothing.
   claim if succeeds and old @rows.size + other.rows.size <= min(@row_budget, 2 * @dimension) {
