@@ -4,6 +4,9 @@ import ./numeric/rotation { Row, is_strongest_first }
 import ./numeric/vectors { Energy, energy_of, subtract_multiple, unit }
 import ./problem { Problem, check_vector }
 
+// Unexplained energy that's no more than this share of the total could be just rounding.
+const least_unexplained_share = 1e-12
+
 pub data Direction {
   // It has length 1, and its largest entry is positive.
   vector: List<F64>,
@@ -22,6 +25,10 @@ pub type Basis {
 
   // The sketch's bound, plus the energy that was left out of the directions as rounding noise.
   pub readonly error_bound: F64,
+
+  // The sketch's totals.
+  count: Int,
+  total_energy: F64,
 }
   claim every direction in @directions { direction.vector.size == @dimension }
   claim every direction in @directions {
@@ -33,7 +40,13 @@ pub type Basis {
   }
 
 // The rows have been rotated to their principal directions.
-pub fn of_rows(rows: [Row], dimension: Size, error_bound: F64) -> Basis {
+pub fn of_rows(
+  rows: [Row],
+  dimension: Size,
+  error_bound: F64,
+  count: Int,
+  total_energy: F64,
+) -> Basis {
   require rows.all(row => row.values.size == dimension)
   proved require is_strongest_first(rows), rows.all(row => row.energy > 0.0)
 
@@ -41,7 +54,7 @@ pub fn of_rows(rows: [Row], dimension: Size, error_bound: F64) -> Basis {
     Direction { vector: axis_of(row), energy: row.energy, is_uncertain: row.energy < error_bound }
   })
 
-  Basis { dimension, directions, error_bound }
+  Basis { dimension, directions, error_bound, count, total_energy }
 }
 
 pub fn Basis.without_uncertain(self) -> Basis {
@@ -90,6 +103,30 @@ pub fn Basis.unexplained_share(self, vector: [F64]) -> F64 fails Problem {
   check_vector(vector, @dimension)
   scaled = unit(vector) else return 0.0
   share_of(energy_of(@residual(scaled)), energy_of(scaled))
+}
+
+// Returns the energy that these directions leave unexplained, for each of the sketch's readings.
+pub fn Basis.usual(self) -> F64 {
+  unexplained = @total_energy - @directions.sum(direction => direction.energy)
+
+  // When the directions hold everything, rounding can make them hold more than the total.
+  if @count > 0 and unexplained > 0.0 { unexplained / F64(@count) } else { 0.0 }
+}
+
+// Returns the reading's unexplained energy as a multiple of the usual. A healthy reading scores
+// about 1, or somewhat less if the error bound is large.
+pub fn Basis.oddness(self, vector: [F64]) -> F64 fails Problem {
+  check_vector(vector, @dimension)
+  usual = @usual()
+  if @count == 0 or usual <= least_unexplained_share * (@total_energy / F64(@count)) {
+    fail :nothing_to_compare
+  }
+
+  // Dividing before squaring keeps a large residual from overflowing when the answer wouldn't.
+  usual_length = usual.sqrt()
+  oddness = energy_of(@residual(vector).map(x => x / usual_length))
+  if not oddness.is_finite() { fail :too_large }
+  oddness
 }
 
 // When next to nothing is explained, rounding can make the part larger than the whole.

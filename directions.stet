@@ -139,7 +139,7 @@ pub fn Sketch.leading(self, limit: Size) -> Basis {
   claim if limit > 0 and @rows.any(row => row.energy >= 1e-270) { not result.directions.is_empty() }
 
   (rows, noise) = @principal_rows()
-  basis.of_rows(rows.first_items(limit), @dimension, @error_bound + noise)
+  basis.of_rows(rows.first_items(limit), @dimension, @error_bound + noise, @count, @total_energy)
 }
 
 // Returns the sketch's energy along a direction, which may have any length but zero.

@@ -6,6 +6,7 @@ pub type Problem =
   | zero_direction
   | too_large
   | too_many_vectors
+  | nothing_to_compare
 
 pub data Mismatch { expected: Int, found: Int }
 
@@ -17,6 +18,7 @@ pub Problem is Shown {
       :zero_direction => "a vector of zeros has no direction"
       :too_large => "the numbers are too large to work with, so scale them down"
       :too_many_vectors => "the count of vectors wouldn't fit in an Int"
+      :nothing_to_compare => "the directions leave nothing unexplained to compare a reading with"
     }
   }
 }
