@@ -5,6 +5,8 @@
 // it. Up to rounding, along every direction:
 //
 //     true energy - error_bound <= the sketch's energy <= true energy
+//
+// A plain sketch measures the vectors as they came. A centred one measures them less their mean.
 
 pub module
 
@@ -12,6 +14,7 @@ import bytes { Bytes }
 import json { Json }
 import math
 import ./basis
+import ./numeric/mean { Mean }
 import ./numeric/rotation { Row, held_energy, is_strongest_first, rotate_to_principal }
 import ./numeric/vectors { energy_of, unit }
 import ./problem { check_size, check_vector }
@@ -20,6 +23,7 @@ pub type Basis = basis.Basis
 pub type Direction = basis.Direction
 pub type Problem = problem.Problem
 pub type Mismatch = problem.Mismatch
+pub type SavedLevels = Mean
 
 pub type Dimension = Size where it >= 1
 pub type RowBudget = Size where it >= 1
@@ -30,36 +34,66 @@ pub const max_energy = 1e300
 pub type Sketch {
   pub readonly dimension: Dimension,
   pub readonly row_budget: RowBudget,
+  pub readonly is_centred: Bool,
 
-  // How many vectors were added, and the sum of their squared lengths.
+  // How many vectors were added, and the sum of their squared distances from the levels.
   pub readonly count: Int,
   pub readonly total_energy: F64,
 
   // The most energy that the sketch can be missing along any one direction.
   pub readonly error_bound: F64,
   rows: List<Row>,
+
+  // It has no entries while the levels are zeros by rule, so those take no time or memory.
+  mean: Mean,
 }
   claim @rows.size <= @row_budget
   claim every row in @rows { row.values.size == @dimension }
   claim every row in @rows { row.is_measured() }
   claim @rows.size <= 2 * @dimension and @rows.size <= @count
+  claim if @is_centred and @count > 0 {
+    @mean.values.size == @dimension and @rows.size < @count
+  } else {
+    @mean.values.is_empty()
+  }
   claim @count >= 0
   claim 0.0 <= @total_energy <= max_energy
   claim @error_bound >= 0.0  // So it's never NaN.
   claim every method {
-    @row_budget == old @row_budget and @dimension == old @dimension
+    @row_budget == old @row_budget
+      and @dimension == old @dimension
+      and @is_centred == old @is_centred
   }
   claim every method {
     @error_bound >= old @error_bound and @total_energy >= old @total_energy
   }
 
-// Makes an empty sketch for vectors of `dimension` numbers. Half of the budget holds the main
+// Makes an empty plain sketch for vectors of `dimension` numbers. Half of the budget holds the main
 // directions and the rest takes new vectors, so allow well over twice the directions that you want.
 pub fn Sketch.new(dimension: Dimension, row_budget: RowBudget) -> Sketch {
   claim result.dimension == dimension and result.row_budget == row_budget
   claim result.count == 0 and result.total_energy == 0.0 and result.error_bound == 0.0
 
-  Sketch { dimension, row_budget, count: 0, total_energy: 0.0, error_bound: 0.0, rows: [] }
+  Sketch {
+    dimension,
+    row_budget,
+    is_centred: false,
+    count: 0,
+    total_energy: 0.0,
+    error_bound: 0.0,
+    rows: [],
+    mean: Mean.empty(),
+  }
+}
+
+// Makes an empty sketch that learns the sensors' levels, and measures how they move about those.
+pub fn Sketch.centred(dimension: Dimension, row_budget: RowBudget) -> Sketch {
+  Sketch { ..Sketch.new(dimension, row_budget), is_centred: true }
+}
+
+// Returns the mean of the vectors, or zeros if the sketch is plain or empty.
+pub fn Sketch.levels(self) -> List<F64> {
+  if @mean.values.is_empty() { List.filled(@dimension, 0.0) } else { @mean.values }
 }
 
 pub fn Sketch.row_count(self) -> Size {
@@ -89,13 +123,25 @@ pub fn Sketch.add(edit self, vector: [F64]) fails Problem {
       and (old self).has_room_for(1, energy_of(vector)))
 
   check_vector(vector, @dimension)
+  if @is_centred {
+    if energy_of(vector) > max_energy { fail :too_large }
+    return @merge(@of_one_reading(vector))
+  }
+
   row = Row.of(vector.list())
-  @add_to_totals(1, row.energy)
+  @add_to_totals(1, row.energy, Mean.empty())
   @insert(row)
 }
 
-// Adds all that another sketch has seen, and its error too. The other may have any row budget, and
-// this one keeps its own. If the merge is refused, the sketch is left as it was.
+// A lone reading is at its own levels, so its centred sketch has no energy and no rows.
+fn Sketch.of_one_reading(self, vector: [F64]) -> Sketch {
+  proved require vector.size == @dimension
+
+  Sketch { ..Sketch.centred(@dimension, @row_budget), count: 1, mean: Mean.of(vector) }
+}
+
+// Adds all that another sketch of the same kind has seen, and its error too. The other may have any
+// row budget, and this one keeps its own. If the merge is refused, the sketch is left as it was.
 pub fn Sketch.merge(edit self, other: Sketch) fails Problem {
   claim if succeeds { @count == old @count + other.count } else { identical(self, old self) }
   claim if succeeds { @total_energy == old @total_energy + other.total_energy }
@@ -115,9 +161,18 @@ pub fn Sketch.merge(edit self, other: Sketch) fails Problem {
     == (other.dimension == @dimension and (old self).has_room_for(other.count, other.total_energy))
 
   check_size(other.dimension, @dimension)
-  @add_to_totals(other.count, other.total_energy)
+  if other.is_centred != @is_centred { fail :mixed_kinds }
+  gap = @gap_to(other)
+  @add_to_totals(other.count, other.total_energy + (gap?.energy else 0.0), other.mean)
   @error_bound += other.error_bound
   for row in other.rows { @insert(row) }
+  if take gap is some(row) { @insert(row) }
+}
+
+// Returns the row that holds the energy between two sketches' levels, if both have learned any.
+fn Sketch.gap_to(self, other: Sketch) -> Row? {
+  if @mean.values.is_empty() or other.mean.values.is_empty() { return none }
+  Row.of(@mean.weighted_gap(@count, other.mean, other.count))
 }
 
 // Returns the `limit` strongest directions, or all that the sketch has if that's fewer. It rotates
@@ -153,11 +208,12 @@ spec fn Sketch.has_room_for(self, count: Int, energy: F64) -> Bool {
   @count + count <= Int.max_value() and @total_energy + energy <= max_energy
 }
 
-fn Sketch.add_to_totals(edit self, count: Int, energy: F64) fails Problem {
+fn Sketch.add_to_totals(edit self, count: Int, energy: F64, mean: Mean) fails Problem {
   proved require count >= 0, energy >= 0.0
 
   new_count = @count.checked_add(count) else fail :too_many_vectors
   if @total_energy + energy > max_energy { fail :too_large }
+  if @is_centred { @mean = @mean.pooled(@count, mean, count) }
   @count = new_count
   @total_energy += energy
 }
@@ -268,6 +324,9 @@ pub data SavedSketch {
   total_energy: F64,
   error_bound: F64,
   rows: List<List<F64>>,
+
+  // Only a centred sketch has this.
+  levels: SavedLevels? = none,
 }
 
 pub Sketch is Bytes, Json
@@ -281,10 +340,11 @@ pub Sketch is StandIn {
       total_energy: @total_energy,
       error_bound: @error_bound,
       rows: @rows.map(row => row.values),
+      levels: if @is_centred { @mean } else { none },
     }
   }
 
-  rejection = "must have rows that agree with its sizes and its totals"
+  rejection = "must have rows and levels that agree with its sizes and its totals"
 
   fn from_stand_in(take saved: SavedSketch) -> Sketch? {
     claim if result is some(sketch) { identical(sketch.stand_in(), old saved) }
@@ -293,12 +353,21 @@ pub Sketch is StandIn {
     SavedSketch { dimension, row_budget, count, total_energy, error_bound, .. } = saved
     if saved.rows.any(values => values.any(x => x.is_nan())) { return none }
     rows = saved.rows.map(values => Row.of(values))
-    if rows.size > min(min(row_budget, 2 * dimension), count) { return none }
+    if rows.size > min(min(row_budget, 2 * dimension), saved.rows_taken()) { return none }
     if rows.any(row => row.values.size != dimension) { return none }
     if not saved.has_totals_for(held_energy(rows)) { return none }
 
-    Sketch { dimension, row_budget, count, total_energy, error_bound, rows }
+    is_centred = saved.levels is not none
+    mean = saved.levels else Mean.empty()
+    if mean.values.size != (if is_centred and count > 0 { dimension } else { 0 }) { return none }
+
+    Sketch { dimension, row_budget, is_centred, count, total_energy, error_bound, rows, mean }
   }
+}
+
+// How many rows ever went in. A centred sketch's first reading only sets its levels.
+fn SavedSketch.rows_taken(self) -> Int {
+  if @levels is not none and @count > 0 { @count - 1 } else { @count }
 }
 
 // Whether some stream could have these totals, and leave rows that hold this much energy. A NaN
@@ -319,7 +388,7 @@ fn SavedSketch.has_totals_for(self, held: F64) -> Bool {
   // The bound is energy that was taken out of the rows. It's also the most that's missing along
   // each of the orthogonal directions that the vectors span.
   missing = @total_energy - held
-  most_missing = F64(min(@dimension, @count)) * @error_bound
+  most_missing = F64(min(@dimension, @rows_taken())) * @error_bound
   prove if is_in_range { 0.0 <= rounding <= 0.101 * @total_energy }
   prove if is_in_range and @error_bound >= 0.0 { @error_bound - rounding >= -rounding }
   prove if is_in_range and -rounding <= missing { held <= 1.11 * @total_energy }

@@ -7,6 +7,7 @@ pub type Problem =
   | too_large
   | too_many_vectors
   | nothing_to_compare
+  | mixed_kinds
 
 pub data Mismatch { expected: Int, found: Int }
 
@@ -19,6 +20,7 @@ pub Problem is Shown {
       :too_large => "the numbers are too large to work with, so scale them down"
       :too_many_vectors => "the count of vectors wouldn't fit in an Int"
       :nothing_to_compare => "the directions leave nothing unexplained to compare a reading with"
+      :mixed_kinds => "a plain sketch and a centred one can't be merged"
     }
   }
 }

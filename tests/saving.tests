@@ -1,6 +1,6 @@
 import bytes
 import codec
-import directions { Sketch }
+import directions { Direction, Sketch }
 import json
 import random
 import ./streams { Shape, stream }
@@ -15,16 +15,72 @@ test "a sketch is written as its totals and its rows" {
 }
 
 // The first version of the package wrote these bytes, when its reader was less strict.
-test "a sketch that was saved earlier is still read, and is written the same way" {
+test "a sketch that was saved earlier is read as plain, and is written with one more field" {
   lines = [
     "86e80d593faf9923b466b745e403e22a99d349a10a504063f103627dceab37fcf83fb0a9e5d5efb9",
     "1d4080a9734092a3e53ff1033b08b6a20a1dea3f1390e8a95130c7bf89d1dddd4042bb3ff1032549",
     "92244992f43f666666666666e63f1cc7711cc771bc3fe296ab3b65e7f0f03f0409",
   ]
 
-  saved = codec.from_hex(lines.join("")) else panic("it should be hex")
+  hex = lines.join("")
+  saved = codec.from_hex(hex) else panic("it should be hex")
   sketch = bytes.try_decode<Sketch>(saved) else panic("it should be read")
-  expect sketch.count == 9 and sketch.row_count() == 3 and bytes.encode(sketch) == saved
+  expect sketch.count == 9 and sketch.row_count() == 3 and not sketch.is_centred
+
+  // The record has a seventh name, which is ad17 for `levels`, and its value is e0 for none.
+  expect codec.hex(bytes.encode(sketch))
+    == hex.replace("86e80d593faf9923b466b745e403", "87e80dad17593faf9923b466b745e403e0")
+}
+
+test "text from before there were centred sketches is read as plain" {
+  sketch = json.decode<Sketch>(
+    `{"dimension":2,"row_budget":2,"count":1,"total_energy":25,"error_bound":0,"rows":[[3,4]]}`
+  )
+
+  expect not sketch.is_centred and sketch.levels() == [0.0, 0.0]
+  expect sketch.leading(2).directions
+    == [Direction { vector: [0.6, 0.8], energy: 25.0, is_uncertain: false }]
+}
+
+const centred_sample = `{"dimension":2,"row_budget":2,"count":2,"total_energy":0,"error_bound":0,`
+  + `"rows":[[0,0]],"levels":{"values":[10,20],"remainders":[0,0]}}`
+
+test "a centred sketch is written with its levels" {
+  var sketch = Sketch.centred(2, 2)
+  for _ in 0..2 { sketch.add([10.0, 20.0]) }
+  expect json.encode(sketch) == centred_sample and json.decode<Sketch>(centred_sample) == sketch
+}
+
+test "a centred sketch whose levels or totals can't be true isn't read" {
+  (sound, damaged) = each(
+    (`[10,20],"remainders":[0,0]`, `[10],"remainders":[0]`),
+    (`[10,20],"remainders":[0,0]`, `[10,20,30],"remainders":[0,0,0]`),
+    (`[10,20],"remainders":[0,0]`, `[],"remainders":[]`),
+    ("[10,20]", "[10]"),
+    ("[10,20]", `[10,"NaN"]`),
+    ("[10,20]", `[10,"Infinity"]`),
+    ("[10,20]", `["-Infinity",20]`),
+    (`"remainders":[0,0]`, `"remainders":[0]`),
+    (`"remainders":[0,0]`, `"remainders":[0,"NaN"]`),
+    (`"remainders":[0,0]`, `"remainders":[0,1e-14]`),
+    (`"count":2`, `"count":1`),
+    (
+      `2,"total_energy":0,"error_bound":0,"rows":[[0,0]]`,
+      `0,"total_energy":0,"error_bound":0,"rows":[]`,
+    ),
+    (`"total_energy":0,"error_bound":0`, `"total_energy":2,"error_bound":1`),
+  )
+
+  expect json.try_decode<Sketch>(centred_sample.replace(sound, damaged)) is none
+}
+
+test "levels that no readings could have are harmless" {
+  far = json.decode<Sketch>(centred_sample.replace("[10,20]", "[1.7e308,20]"))
+  var sketch = json.decode<Sketch>(centred_sample.replace("[10,20]", "[-1.7e308,20]"))
+  before = sketch
+  expect sketch.add([0.0, 0.0]) fails :too_large
+  expect sketch.merge(far) fails :too_large
+  expect sketch == before
 }
 
 test "every sketch reads back exactly" (seed: u32) {
@@ -117,5 +173,7 @@ test "damaged bytes are refused, or give a sketch that still works" {
 
 // A few bytes from outside can describe such a sketch.
 test "an empty sketch takes no work, however large its dimension" {
-  expect Sketch.new(1 << 50, 1 << 50).leading(1).directions == []
+  sketch = each(Sketch.new(1 << 50, 1 << 50), Sketch.centred(1 << 50, 1 << 50))
+  expect sketch.leading(1).directions == []
+  expect bytes.try_decode<Sketch>(bytes.encode(sketch)) == sketch
 }
