@@ -18,7 +18,8 @@ pub data Direction {
   is_uncertain: Bool,
 }
 
-// Orthogonal directions, strongest first. It's a snapshot, which later vectors don't change.
+// Orthogonal directions, strongest first. It's a snapshot, which later vectors don't change. It
+// takes its levels off a vector before it measures it.
 pub type Basis {
   pub readonly dimension: Size,
   pub readonly directions: List<Direction>,
@@ -29,7 +30,11 @@ pub type Basis {
   // The sketch's totals.
   count: Int,
   total_energy: F64,
+
+  // The sketch's levels. It's empty if the sketch was plain, or had no readings.
+  mean: List<F64>,
 }
+  claim @mean.is_empty() or @mean.size == @dimension
   claim every direction in @directions { direction.vector.size == @dimension }
   claim every direction in @directions {
     direction.is_uncertain == (direction.energy < @error_bound)
@@ -46,15 +51,21 @@ pub fn of_rows(
   error_bound: F64,
   count: Int,
   total_energy: F64,
+  take mean: List<F64>,
 ) -> Basis {
-  require rows.all(row => row.values.size == dimension)
+  require rows.all(row => row.values.size == dimension), mean.is_empty() or mean.size == dimension
   proved require is_strongest_first(rows), rows.all(row => row.energy > 0.0)
 
   directions = rows.map(row => {
     Direction { vector: axis_of(row), energy: row.energy, is_uncertain: row.energy < error_bound }
   })
 
-  Basis { dimension, directions, error_bound, count, total_energy }
+  Basis { dimension, directions, error_bound, count, total_energy, mean }
+}
+
+// Returns the levels that the sketch had when the basis was made.
+pub fn Basis.levels(self) -> List<F64> {
+  if @mean.is_empty() { List.filled(@dimension, 0.0) } else { @mean }
 }
 
 pub fn Basis.without_uncertain(self) -> Basis {
@@ -71,9 +82,9 @@ pub fn Basis.coordinates(self, vector: [F64]) -> List<F64> fails Problem {
   claim if succeeds { identical(result, products) }
 
   check_vector(vector, @dimension)
-  coordinates = @directions.map(direction => math.dot(direction.vector, vector))
-  check_no_overflow(coordinates)
-  coordinates
+
+  // With no levels to take off, there's no need for a copy.
+  if @mean.is_empty() { @project(vector) } else { @project(@less_levels(vector)) }
 }
 
 // Returns the part of the vector that the directions don't explain. Its largest entries show which
@@ -83,17 +94,12 @@ pub fn Basis.residual(self, vector: [F64]) -> List<F64> fails Problem {
   claim if @fits(vector) and @directions.is_empty() { succeeds and identical(result, vector) }
   claim if @fits(vector) { succeeds or fails :too_large }
 
-  var residual = copy vector
-  for i, coordinate in @coordinates(vector) {
-    subtract_multiple(edit residual, coordinate, @directions[i].vector)
-  }
-
-  check_no_overflow(residual)
-  residual
+  check_vector(vector, @dimension)
+  @less_directions(@less_levels(vector))
 }
 
 // Returns the share of the vector's energy that the directions don't explain, from 0 if it lies
-// among them to 1 if it's orthogonal to them all. A vector of zeros scores 0.
+// among them to 1 if it's orthogonal to them all. A vector at the levels scores 0.
 pub fn Basis.unexplained_share(self, vector: [F64]) -> F64 fails Problem {
   claim if succeeds { 0.0 <= result <= 1.0 }
   claim if not @fits(vector) { fails }
@@ -101,8 +107,9 @@ pub fn Basis.unexplained_share(self, vector: [F64]) -> F64 fails Problem {
   claim if succeeds and @directions.is_empty() and vector.any(x => x != 0.0) { result == 1.0 }
 
   check_vector(vector, @dimension)
-  scaled = unit(vector) else return 0.0
-  share_of(energy_of(@residual(scaled)), energy_of(scaled))
+  scaled = unit(@less_levels(vector)) else return 0.0
+  whole = energy_of(scaled)
+  share_of(energy_of(@less_directions(scaled)), whole)
 }
 
 // Returns the energy that these directions leave unexplained, for each of the sketch's readings.
@@ -127,6 +134,30 @@ pub fn Basis.oddness(self, vector: [F64]) -> F64 fails Problem {
   oddness = energy_of(@residual(vector).map(x => x / usual_length))
   if not oddness.is_finite() { fail :too_large }
   oddness
+}
+
+fn Basis.less_levels(self, vector: [F64]) -> List<F64> fails Problem {
+  proved require vector.size == @dimension
+
+  if @mean.is_empty() { return vector.list() }
+  movement = List.filled_by(vector.size, i => vector[i] - @mean[i])
+  check_no_overflow(movement)
+  movement
+}
+
+fn Basis.project(self, movement: [F64]) -> List<F64> fails Problem {
+  coordinates = @directions.map(direction => math.dot(direction.vector, movement))
+  check_no_overflow(coordinates)
+  coordinates
+}
+
+fn Basis.less_directions(self, take movement: List<F64>) -> List<F64> fails Problem {
+  for i, coordinate in @project(movement) {
+    subtract_multiple(edit movement, coordinate, @directions[i].vector)
+  }
+
+  check_no_overflow(movement)
+  movement
 }
 
 // When next to nothing is explained, rounding can make the part larger than the whole.

@@ -194,10 +194,12 @@ pub fn Sketch.leading(self, limit: Size) -> Basis {
   claim if limit > 0 and @rows.any(row => row.energy >= 1e-270) { not result.directions.is_empty() }
 
   (rows, noise) = @principal_rows()
-  basis.of_rows(rows.first_items(limit), @dimension, @error_bound + noise, @count, @total_energy)
+  strongest = rows.first_items(limit)
+  basis.of_rows(strongest, @dimension, @error_bound + noise, @count, @total_energy, @mean.values)
 }
 
-// Returns the sketch's energy along a direction, which may have any length but zero.
+// Returns the sketch's energy along a direction, which may have any length but zero. It isn't a
+// reading, so no levels come off it.
 pub fn Sketch.energy_along(self, direction: [F64]) -> F64 fails Problem {
   check_vector(direction, @dimension)
   axis = unit(direction) else fail :zero_direction

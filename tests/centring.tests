@@ -1,5 +1,5 @@
 import bytes
-import directions { Mismatch, RowBudget, Sketch }
+import directions { Basis, Mismatch, RowBudget, Sketch }
 import json
 
 fn centred_of(readings: [[F64; 2]], row_budget: RowBudget = 4) -> Sketch {
@@ -30,6 +30,18 @@ fn expect_two_readings(sketch: Sketch) {
   basis = sketch.leading(2)
   expect is_close(basis.directions.flat_map(direction => direction.vector), [0.6, 0.8])
   expect is_close(basis.directions.map(direction => direction.energy), [50.0])
+  expect_line_through_two_readings(basis)
+}
+
+fn expect_line_through_two_readings(basis: Basis) {
+  expect basis.levels() == [10.0, 20.0]
+  expect is_close(basis.coordinates([13.0, 24.0]), [5.0])
+  expect basis.unexplained_share([13.0, 24.0]).is_near(0.0, 1e-15)
+  expect is_close(basis.coordinates([14.0, 17.0]), [0.0])
+  expect is_close(basis.residual([14.0, 17.0]), [4.0, -3.0])
+  expect basis.unexplained_share([14.0, 17.0]).is_near(1.0, 1e-15)
+  expect basis.unexplained_share([10.0, 20.0]) == 0.0
+  expect basis.oddness([14.0, 17.0]) fails :nothing_to_compare
 }
 
 fn expect_four_readings(sketch: Sketch) {
@@ -39,6 +51,11 @@ fn expect_four_readings(sketch: Sketch) {
   found = sketch.leading(4).directions
   expect is_close(found.flat_map(direction => direction.vector), [1.0, 0.0, 0.0, 1.0])
   expect is_close(found.map(direction => direction.energy), [48.0, 2.0])
+
+  (line, point) = (sketch.leading(1), sketch.leading(0))
+  expect line.usual().is_near(0.5, 1e-13) and line.oddness([100.0, 3.0]).is_near(18.0, 1e-12)
+  expect line.oddness([2.0, 0.0]) == 0.0
+  expect point.usual().is_near(12.5, 1e-13) and point.oddness([5.0, 4.0]).is_near(2.0, 1e-13)
 }
 
 test "a plain or an empty sketch has levels of zero" {
@@ -46,6 +63,7 @@ test "a plain or an empty sketch has levels of zero" {
   for vector in [[3.0, 0.0], [0.0, 1.0]] { plain.add(vector) }
   expect not plain.is_centred and plain.levels() == [0.0, 0.0]
   expect centred_of([]).is_centred and centred_of([]).levels() == [0.0, 0.0]
+  expect each(plain, centred_of([])).leading(1).levels() == [0.0, 0.0]
 }
 
 test "the first reading sets the levels, and takes no row" {
@@ -56,6 +74,20 @@ test "the first reading sets the levels, and takes no row" {
 
 test "a centred sketch measures the readings about their mean" {
   expect_two_readings(centred_of(two_readings, each(1, 4)))
+}
+
+test "a basis keeps the levels of its moment" {
+  var sketch = centred_of(two_readings)
+  basis = sketch.leading(1)
+  sketch.add([100.0, 100.0])
+  expect_line_through_two_readings(each(basis, basis.without_uncertain()))
+  expect sketch.leading(1).levels() == sketch.levels() and sketch.levels()[0] == 40.0
+}
+
+test "a reading at the levels scores 0, even if they were rounded" {
+  basis = centred_of([[1e9, 0.1], [1e9, 0.3], [1e9 + 1.0, 0.4]]).leading(1)
+  expect basis.coordinates(basis.levels()) == [0.0] and basis.residual(basis.levels()) == [0.0, 0.0]
+  expect basis.unexplained_share(basis.levels()) == 0.0 and basis.oddness(basis.levels()) == 0.0
 }
 
 test "the gap between two sketches' levels counts as energy" {

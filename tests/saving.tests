@@ -81,6 +81,11 @@ test "levels that no readings could have are harmless" {
   expect sketch.add([0.0, 0.0]) fails :too_large
   expect sketch.merge(far) fails :too_large
   expect sketch == before
+
+  basis = sketch.leading(1)
+  expect basis.coordinates([1.7e308, 0.0]) fails :too_large
+  expect basis.residual([1.7e308, 0.0]) fails :too_large
+  expect basis.unexplained_share([1.7e308, 0.0]) fails :too_large
 }
 
 test "every sketch reads back exactly" (seed: u32) {
