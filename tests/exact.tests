@@ -1,5 +1,6 @@
 // The exact covariance of a stream, to judge a sketch by. It uses none of the package's arithmetic.
 import directions { Sketch }
+import math
 
 // What "up to rounding" allows in these tests, as a share of the total energy.
 const rounding_share = 1e-13
@@ -15,6 +16,29 @@ pub fn Exact.of(vectors: [List<F64>], dimension: Size) -> Exact {
   for vector in vectors { exact.add(vector) }
   exact
 }
+
+// What a centred sketch should measure.
+pub fn Exact.about_mean(vectors: [List<F64>], dimension: Size) -> Exact {
+  Exact.of(less_mean(vectors), dimension)
+}
+
+// Taking off the first vector leaves only movement, so the mean of the rest rounds harmlessly.
+fn less_mean(vectors: [List<F64>]) -> List<List<F64>> {
+  first = vectors.first() else return []
+  moved = vectors.map(vector => minus(vector, first))
+  mean = mean_of(moved, first.size)
+  moved.map(vector => minus(vector, mean))
+}
+
+pub fn mean_of(vectors: [List<F64>], dimension: Size) -> List<F64> {
+  if vectors.is_empty() { return List.filled(dimension, 0.0) }
+  List.filled_by(
+    dimension,
+    i => math.exact_sum(vectors.map(vector => vector[i])) / F64(vectors.size),
+  )
+}
+
+pub fn minus(a: [F64], b: [F64]) -> List<F64> { List.filled_by(a.size, i => a[i] - b[i]) }
 
 pub fn Exact.add(edit self, vector: [F64]) {
   @count += 1

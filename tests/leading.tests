@@ -115,6 +115,14 @@ test "the directions of hundreds of sensors hold up too, after merges" (seed: u3
   expect_directions(sketch, Exact.of(vectors, dimension), edit rng)
 }
 
+test "a centred sketch's directions are those of the readings about their mean" (seed: u32) {
+  var rng = random.new(seed)
+  dimension = rng.between(1, 8)
+  vectors = stream(each(Shape.all), dimension, rng.between(1, 30), edit rng)
+  sketch = merged(vectors, dimension, rng.between(1, 10), edit rng, is_centred: true)
+  expect_directions(sketch, Exact.about_mean(vectors, dimension), edit rng)
+}
+
 test "two patterns are found among noisy sensors, and the rest is marked uncertain" {
   var rng = random.new(7), sketch = Sketch.new(100, 12)
   together = List.filled(100, 0.1)

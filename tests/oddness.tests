@@ -1,5 +1,6 @@
 import directions { Basis, Mismatch, Sketch }
 import random
+import ./exact { dot }
 import ./streams { Shape, merged, stream }
 
 // The leading direction of a sketch of [strong, 0] and [0, weak].
@@ -55,7 +56,7 @@ test "the oddness of the readings that were fed in averages at most 1" (seed: u3
   var rng = random.new(seed)
   dimension = rng.between(1, 12)
   vectors = stream(each(Shape.all), dimension, rng.between(1, 40), edit rng)
-  sketch = merged(vectors, dimension, rng.between(1, 12), edit rng)
+  sketch = merged(vectors, dimension, rng.between(1, 12), edit rng, is_centred: each(false, true))
   basis = sketch.leading(rng.between(0, dimension))
   expect_average_oddness(each(basis, basis.without_uncertain()), sketch, vectors)
 }
@@ -71,8 +72,12 @@ fn expect_average_oddness(basis: Basis, sketch: Sketch, vectors: [List<F64>]) {
     return
   }
 
+  // The levels are rounded, by up to half of their last digit, and that shifts every residual.
+  levels = basis.levels().map(level => level * F64.epsilon() / 2.0)
+  shift = count * dot(levels, levels)
+
   // It falls short of 1 only by what the directions' energies may be missing.
   average = vectors.sum(vector => basis.oddness(vector)) / count
   most_missing = F64(basis.directions.size) * basis.error_bound
-  expect -rounding <= (1.0 - average) * unexplained <= most_missing + rounding
+  expect -rounding - shift <= (1.0 - average) * unexplained <= most_missing + rounding
 }

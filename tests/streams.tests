@@ -67,9 +67,17 @@ pub fn merged(
   dimension: Dimension,
   budget: RowBudget,
   edit rng: random.Rng,
+  is_centred: Bool = false,
 ) -> Sketch {
-  var sources =
-    List.filled_by(rng.between(2, 6), _ => Sketch.new(dimension, rng.between(budget, 2 * budget)))
+  var sources = List.filled_by(rng.between(2, 6), _ => {
+    own_budget = rng.between(budget, 2 * budget)
+    if is_centred {
+      Sketch.centred(dimension, own_budget)
+    } else {
+      Sketch.new(dimension, own_budget)
+    }
+  })
+
   for vector in vectors { sources[rng.below(sources.size)].add(vector) }
   merge_all(sources, edit rng)
 }
