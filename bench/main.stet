@@ -1,5 +1,5 @@
 // Times the package on noisy sensors that move in a few ways, at several sizes.
-import directions { Dimension, RowBudget, Sketch }
+import directions { Sketch }
 import random
 
 fn readings(dimension: Size, count: Size) -> List<List<F64>> {
@@ -15,9 +15,8 @@ fn micros_each(start: MonotonicTime, count: Int) -> Text {
   ((Clock.monotonic() - start).float_seconds() * 1e6 / F64(count)).to_fixed(1)
 }
 
-fn measure(dimension: Dimension, row_budget: RowBudget, count: Int) {
-  vectors = readings(dimension, 1000)
-  var sketch = Sketch.new(dimension, row_budget)
+fn measure(take sketch: Sketch, count: Int) {
+  vectors = readings(sketch.dimension, 1000)
   var start = Clock.monotonic()
   for n in 0..count { sketch.add(vectors[n % vectors.size]) }
   to_add = micros_each(start, count)
@@ -28,12 +27,16 @@ fn measure(dimension: Dimension, row_budget: RowBudget, count: Int) {
   to_score = micros_each(start, vectors.size)
 
   times = "{to_add} us to add a vector, {to_score} us to score one"
-  Console.print("{dimension} sensors, {row_budget} rows: {times} (mean {mean_score.to_fixed(6)})")
+  kind = if sketch.is_centred { "centred" } else { "plain" }
+  sizes = "{sketch.dimension} sensors, {sketch.row_budget} rows"
+  Console.print("{kind}, {sizes}: {times} (mean {mean_score.to_fixed(6)})")
 }
 
 fn main() {
-  measure(100, 16, 100_000)
-  measure(500, 32, 50_000)
-  measure(500, 128, 5_000)
-  measure(10_000, 64, 2_000)
+  measure(Sketch.new(100, 16), 100_000)
+  measure(Sketch.new(500, 32), 50_000)
+  measure(Sketch.new(500, 128), 5_000)
+  measure(Sketch.new(10_000, 64), 2_000)
+  measure(Sketch.centred(500, 32), 50_000)
+  measure(Sketch.centred(10_000, 64), 2_000)
 }
