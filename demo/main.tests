@@ -5,14 +5,16 @@ test "the demo finds both patterns, and the broken sensor" {
   code = with Console = edit stdout, Log = FakeLog.new() { main() }
   expect code == 0
   expect stdout.out.utf8_lossy().lines() == [
-    "336 readings in 16 rows",
-    "error bound: 64",
-    "direction 1: energy 287585",
-    "direction 2: energy 16100",
+    "336 readings in 15 rows",
+    "sensor 42 rests at 290.4 K",
+    "error bound: 63",
+    "direction 1: energy 806731",
+    "direction 2: energy 17072",
     "direction 3: energy 3 (uncertain)",
     "direction 4: energy 2 (uncertain)",
-    "a normal reading scores 0.003",
-    "with a broken sensor it scores 0.433",
-    "sensor 42 is furthest out of line",
+    "alarm level: 1.50",
+    "a healthy reading has oddness 0.82",
+    "a reading with one sensor 3 K off has oddness 4.48",
+    "alarm: sensor 42 is furthest out of line",
   ]
 }
