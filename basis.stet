@@ -70,16 +70,21 @@ pub fn Basis.levels(self) -> List<F64> {
 
 pub fn Basis.without_uncertain(self) -> Basis {
   claim identical(result.directions, @directions.filter(each => not (each.energy < @error_bound)))
-  claim identical(result.error_bound, @error_bound)
+  claim identical(result, Basis { ..self, directions: result.directions })
 
   Basis { ..self, directions: @directions.filter(direction => not direction.is_uncertain) }
 }
 
 // Returns how far the vector reaches along each direction.
 pub fn Basis.coordinates(self, vector: [F64]) -> List<F64> fails Problem {
-  spec products = @directions.map(direction => math.dot(direction.vector, vector))
-  claim if not @fits(vector) { fails } else { succeeds == is_finite(products) }
-  claim if succeeds { identical(result, products) }
+  claim if not @fits(vector) {
+    fails
+  } else {
+    movement = @movement_of(vector)
+    products = @directions.map(direction => math.dot(direction.vector, movement))
+    succeeds == (is_finite(movement) and is_finite(products))
+      and if succeeds { identical(result, products) }
+  }
 
   check_vector(vector, @dimension)
 
@@ -91,7 +96,10 @@ pub fn Basis.coordinates(self, vector: [F64]) -> List<F64> fails Problem {
 // sensors are out of line.
 pub fn Basis.residual(self, vector: [F64]) -> List<F64> fails Problem {
   claim if succeeds { @fits(vector) and @fits(result) }
-  claim if @fits(vector) and @directions.is_empty() { succeeds and identical(result, vector) }
+  claim if @fits(vector) and @directions.is_empty() and is_finite(@movement_of(vector)) {
+    succeeds and identical(result, @movement_of(vector))
+  }
+
   claim if @fits(vector) { succeeds or fails :too_large }
 
   check_vector(vector, @dimension)
@@ -103,8 +111,8 @@ pub fn Basis.residual(self, vector: [F64]) -> List<F64> fails Problem {
 pub fn Basis.unexplained_share(self, vector: [F64]) -> F64 fails Problem {
   claim if succeeds { 0.0 <= result <= 1.0 }
   claim if not @fits(vector) { fails }
-  claim if @fits(vector) and vector.all(x => x == 0.0) { succeeds and result == 0.0 }
-  claim if succeeds and @directions.is_empty() and vector.any(x => x != 0.0) { result == 1.0 }
+  claim if @fits(vector) and vector == @levels() { succeeds and result == 0.0 }
+  claim if succeeds and @directions.is_empty() and vector != @levels() { result == 1.0 }
 
   check_vector(vector, @dimension)
   scaled = unit(@less_levels(vector)) else return 0.0
@@ -114,6 +122,11 @@ pub fn Basis.unexplained_share(self, vector: [F64]) -> F64 fails Problem {
 
 // Returns the energy that these directions leave unexplained, for each of the sketch's readings.
 pub fn Basis.usual(self) -> F64 {
+  spec left = @total_energy - @directions.sum(direction => direction.energy)
+  claim result >= 0.0
+  claim if @count == 0 or left <= 0.0 { result == 0.0 }
+  claim if @count > 0 and left > 0.0 { result == left / F64(@count) }
+
   unexplained = @total_energy - @directions.sum(direction => direction.energy)
 
   // When the directions hold everything, rounding can make them hold more than the total.
@@ -123,6 +136,17 @@ pub fn Basis.usual(self) -> F64 {
 // Returns the reading's unexplained energy as a multiple of the usual. A healthy reading scores
 // about 1, or somewhat less if the error bound is large.
 pub fn Basis.oddness(self, vector: [F64]) -> F64 fails Problem {
+  claim if succeeds { result >= 0.0 and result.is_finite() }
+  claim if vector.size != @dimension { fails :wrong_size(_) }
+  claim if vector.size == @dimension and not is_finite(vector) { fails :not_finite(_) }
+  claim if @fits(vector) {
+    if @count == 0 or @usual() <= 1e-12 * (@total_energy / F64(@count)) {
+      fails :nothing_to_compare
+    } else {
+      succeeds or fails :too_large
+    }
+  }
+
   check_vector(vector, @dimension)
   usual = @usual()
   if @count == 0 or usual <= least_unexplained_share * (@total_energy / F64(@count)) {
@@ -137,7 +161,12 @@ pub fn Basis.oddness(self, vector: [F64]) -> F64 fails Problem {
 }
 
 fn Basis.less_levels(self, vector: [F64]) -> List<F64> fails Problem {
-  proved require vector.size == @dimension
+  proved require @fits(vector)
+  claim succeeds == is_finite(@movement_of(vector))
+  claim if succeeds { identical(result, @movement_of(vector)) } else { fails :too_large }
+  claim if succeeds {
+    every i, level in @levels() { (result[i] == 0.0) == (vector[i] == level) }
+  }
 
   if @mean.is_empty() { return vector.list() }
   movement = List.filled_by(vector.size, i => vector[i] - @mean[i])
@@ -152,6 +181,8 @@ fn Basis.project(self, movement: [F64]) -> List<F64> fails Problem {
 }
 
 fn Basis.less_directions(self, take movement: List<F64>) -> List<F64> fails Problem {
+  claim if @directions.is_empty() and succeeds { identical(result, old movement) }
+
   for i, coordinate in @project(movement) {
     subtract_multiple(edit movement, coordinate, @directions[i].vector)
   }
@@ -165,6 +196,14 @@ fn share_of(part: Energy, whole: Energy) -> F64 {
   claim 0.0 <= result <= 1.0
 
   if part < whole { part / whole } else { 1.0 }
+}
+
+spec fn Basis.movement_of(self, vector: [F64]) -> [F64] {
+  if @mean.is_empty() { vector } else { List.filled_by(vector.size, i => vector[i] - @mean[i]) }
+}
+
+pub spec fn Basis.has_totals(self, count: Int, total_energy: F64) -> Bool {
+  @count == count and @total_energy == total_energy
 }
 
 spec fn Basis.fits(self, vector: [F64]) -> Bool { vector.size == @dimension and is_finite(vector) }

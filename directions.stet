@@ -73,6 +73,7 @@ pub type Sketch {
 pub fn Sketch.new(dimension: Dimension, row_budget: RowBudget) -> Sketch {
   claim result.dimension == dimension and result.row_budget == row_budget
   claim result.count == 0 and result.total_energy == 0.0 and result.error_bound == 0.0
+  claim not result.is_centred
 
   Sketch {
     dimension,
@@ -88,11 +89,22 @@ pub fn Sketch.new(dimension: Dimension, row_budget: RowBudget) -> Sketch {
 
 // Makes an empty sketch that learns the sensors' levels, and measures how they move about those.
 pub fn Sketch.centred(dimension: Dimension, row_budget: RowBudget) -> Sketch {
+  claim result.dimension == dimension and result.row_budget == row_budget
+  claim result.count == 0 and result.total_energy == 0.0 and result.error_bound == 0.0
+  claim result.is_centred
+
   Sketch { ..Sketch.new(dimension, row_budget), is_centred: true }
 }
 
 // Returns the mean of the vectors, or zeros if the sketch is plain or empty.
 pub fn Sketch.levels(self) -> List<F64> {
+  claim result.size == @dimension and result.all(x => x.is_finite())
+  claim if @is_centred and @count > 0 {
+    identical(result, @mean.values)
+  } else {
+    result.all(x => x == 0.0)
+  }
+
   if @mean.values.is_empty() { List.filled(@dimension, 0.0) } else { @mean.values }
 }
 
@@ -105,80 +117,121 @@ pub fn Sketch.row_count(self) -> Size {
 // Adds one vector. If it's refused, the sketch is left as it was.
 pub fn Sketch.add(edit self, vector: [F64]) fails Problem {
   claim if succeeds { @count == old @count + 1 } else { identical(self, old self) }
-  claim if succeeds { @total_energy == old @total_energy + energy_of(vector) }
 
-  // The new vector is held as it came, and nothing is lost while there's room.
-  claim if succeeds { @rows.last() is some(row) and identical(row.values, vector) }
-  claim if succeeds and old @rows.size < min(@row_budget, 2 * @dimension) {
-    identical(@rows[..@rows.size - 1], old @rows) and @error_bound == old @error_bound
+  spec fits = vector.size == old @dimension and vector.all(x => x.is_finite())
+  claim if not fits { fails }
+
+  // A plain sketch holds the vector as it came.
+  claim if fits and not @is_centred {
+    succeeds == (old self).has_room_for(1, energy_of(vector))
+      and if succeeds { @has_taken(Row.of(vector.list()), after: old self) }
   }
 
-  claim if succeeds and old @rows.size >= min(@row_budget, 2 * @dimension) {
-    @has_made_room_in(old self)
+  // A centred sketch's first reading only sets its levels.
+  claim if fits and @is_centred and old @count == 0 {
+    succeeds == (energy_of(vector) <= max_energy)
+      and @total_energy == old @total_energy
+      and @error_bound == old @error_bound
+      and if succeeds { identical(@mean, Mean.of(vector)) }
   }
 
-  claim succeeds
-    == (vector.size == @dimension
-      and vector.all(x => x.is_finite())
-      and (old self).has_room_for(1, energy_of(vector)))
+  // A later one moves them, and what's held is its gap from where they were.
+  claim if fits and @is_centred and old @count > 0 {
+    gap = Row.of((old @mean).weighted_gap(old @count, Mean.of(vector), 1))
+    succeeds == (energy_of(vector) <= max_energy and (old self).has_room_for(1, gap.energy))
+      and if succeeds {
+        @has_taken(gap, after: old self)
+          and identical(@mean, (old @mean).pooled(old @count, Mean.of(vector), 1))
+      }
+  }
 
   check_vector(vector, @dimension)
   if @is_centred {
     if energy_of(vector) > max_energy { fail :too_large }
-    return @merge(@of_one_reading(vector))
+    alone = Mean.of(vector)
+    gap = @gap_to(alone, 1)
+    @add_to_totals(1, gap?.energy else 0.0, alone)
+    if take gap is some(row) { @insert(row) }
+  } else {
+    row = Row.of(vector.list())
+    @add_to_totals(1, row.energy, Mean.empty())
+    @insert(row)
   }
-
-  row = Row.of(vector.list())
-  @add_to_totals(1, row.energy, Mean.empty())
-  @insert(row)
 }
 
-// A lone reading is at its own levels, so its centred sketch has no energy and no rows.
-fn Sketch.of_one_reading(self, vector: [F64]) -> Sketch {
-  proved require vector.size == @dimension
-
-  Sketch { ..Sketch.centred(@dimension, @row_budget), count: 1, mean: Mean.of(vector) }
+// Whether the row went in as it came, and nothing was lost if there was room for it.
+spec fn Sketch.has_taken(self, row: Row, after: Sketch) -> Bool {
+  @total_energy == after.total_energy + row.energy
+    and @rows.last() is some(last)
+    and identical(last.values, row.values)
+    and if after.rows.size < min(@row_budget, 2 * @dimension) {
+      identical(@rows[..@rows.size - 1], after.rows) and @error_bound == after.error_bound
+    } else {
+      @has_made_room_in(after)
+    }
 }
 
 // Adds all that another sketch of the same kind has seen, and its error too. The other may have any
 // row budget, and this one keeps its own. If the merge is refused, the sketch is left as it was.
 pub fn Sketch.merge(edit self, other: Sketch) fails Problem {
   claim if succeeds { @count == old @count + other.count } else { identical(self, old self) }
-  claim if succeeds { @total_energy == old @total_energy + other.total_energy }
   claim if succeeds { @error_bound >= old @error_bound + other.error_bound }
 
-  // Each of the other's rows goes in once and in order, however full this sketch is.
-  claim if succeeds { Sketch.insert.calls.size == other.rows.size }
-  claim before Sketch.insert(_, row) { identical(other.rows.get(Sketch.insert.calls.size), row) }
-
-  // If there's room for both, the merge loses nothing.
-  claim if succeeds and old @rows.size + other.rows.size <= min(@row_budget, 2 * @dimension) {
-    identical(@rows, old @rows + other.rows)
-      and @error_bound == old @error_bound + other.error_bound
+  // What comes in is all that the other holds, and then any gap between the levels.
+  spec is_alike = other.dimension == old @dimension and other.is_centred == old @is_centred
+  spec gap_row = if is_alike { (old self).gap_to(other.mean, other.count) } else { none }
+  spec new_rows = other.rows + if gap_row is some(row) { [row] } else { [] }
+  spec new_energy = if gap_row is some(row) {
+    other.total_energy + row.energy
+  } else {
+    other.total_energy
   }
 
-  claim succeeds
-    == (other.dimension == @dimension and (old self).has_room_for(other.count, other.total_energy))
+  claim if succeeds { @total_energy == old @total_energy + new_energy }
+  claim if succeeds and @is_centred {
+    identical(@mean, (old @mean).pooled(old @count, other.mean, other.count))
+  }
+
+  // Each of those rows goes in once and in order, however full this sketch is.
+  claim if succeeds { Sketch.insert.calls.size == new_rows.size }
+  claim before Sketch.insert(_, row) { identical(new_rows.get(Sketch.insert.calls.size), row) }
+
+  // If there's room for them all, the merge loses nothing.
+  claim if succeeds and old @rows.size + new_rows.size <= min(@row_budget, 2 * @dimension) {
+    identical(@rows, old @rows + new_rows) and @error_bound == old @error_bound + other.error_bound
+  }
+
+  claim succeeds == (is_alike and (old self).has_room_for(other.count, new_energy))
+  claim if other.dimension != @dimension {
+    fails :wrong_size(_)
+  } else {
+    (fails :mixed_kinds) == (other.is_centred != @is_centred)
+  }
 
   check_size(other.dimension, @dimension)
   if other.is_centred != @is_centred { fail :mixed_kinds }
-  gap = @gap_to(other)
+  gap = @gap_to(other.mean, other.count)
   @add_to_totals(other.count, other.total_energy + (gap?.energy else 0.0), other.mean)
   @error_bound += other.error_bound
   for row in other.rows { @insert(row) }
   if take gap is some(row) { @insert(row) }
 }
 
-// Returns the row that holds the energy between two sketches' levels, if both have learned any.
-fn Sketch.gap_to(self, other: Sketch) -> Row? {
-  if @mean.values.is_empty() or other.mean.values.is_empty() { return none }
-  Row.of(@mean.weighted_gap(@count, other.mean, other.count))
+// Returns the row that holds the energy between these levels and the mean of `count` more vectors,
+// if there are both.
+fn Sketch.gap_to(self, mean: Mean, count: Int) -> Row? {
+  proved require mean.values.size == if @is_centred and count > 0 { @dimension } else { 0 }
+  claim (result is not none) == (@is_centred and @count > 0 and count > 0)
+
+  if @mean.values.is_empty() or mean.values.is_empty() { return none }
+  Row.of(@mean.weighted_gap(@count, mean, count))
 }
 
 // Returns the `limit` strongest directions, or all that the sketch has if that's fewer. It rotates
 // a copy of the rows, so keep the result if you have many vectors to measure against it.
 pub fn Sketch.leading(self, limit: Size) -> Basis {
   claim result.dimension == @dimension and result.directions.size <= min(limit, @row_budget)
+  claim identical(result.levels(), @levels()) and result.has_totals(@count, @total_energy)
 
   // The basis's bound also covers the noise that the rotation leaves out.
   claim result.error_bound == @error_bound + @principal_rows().1
@@ -212,6 +265,7 @@ spec fn Sketch.has_room_for(self, count: Int, energy: F64) -> Bool {
 
 fn Sketch.add_to_totals(edit self, count: Int, energy: F64, mean: Mean) fails Problem {
   proved require count >= 0, energy >= 0.0
+  proved require mean.values.size == if @is_centred and count > 0 { @dimension } else { 0 }
 
   new_count = @count.checked_add(count) else fail :too_many_vectors
   if @total_energy + energy > max_energy { fail :too_large }
@@ -221,7 +275,8 @@ fn Sketch.add_to_totals(edit self, count: Int, energy: F64, mean: Mean) fails Pr
 }
 
 fn Sketch.insert(edit self, take row: Row) {
-  proved require row.values.size == @dimension, row.is_measured(), @rows.size < @count
+  proved require row.values.size == @dimension, row.is_measured()
+  proved require @rows.size < if @is_centred { @count - 1 } else { @count }
 
   claim identical(@rows.last(), old row)
 
