@@ -11,7 +11,7 @@ None.
 5. A direction is marked uncertain exactly when it's weaker than its basis's bound, which is at least the sketch's.
 6. One bad reading can't spoil my sketch: a call that's refused changes nothing, the levels included.
 7. The bound never falls, and after a merge it's at least the two bounds together.
-8. The directions come strongest first, and a score is from 0 to 1.
+8. The directions come strongest first, and a share is from 0 to 1.
 9. A sketch that the package wrote can always be read back, with its kind and its levels. One from before there were centred sketches reads as plain.
 10. A centred sketch's levels are the mean of every reading that was accepted, here or by a sketch that was merged in.
 11. A sensor that never moves adds exactly no energy to a centred sketch. With levels up to a billion times the typical movement, and up to 100,000 readings, rounding stays under a millionth of the total energy.

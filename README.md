@@ -4,20 +4,44 @@ A Frequent Directions sketch for Stet. It compresses a stream of long vectors, s
 Add it with `stet add PATH_TO_THIS_FOLDER sketches/directions`.
 
 ```stet
+import random
 import sketches/directions { Sketch }
 
 fn main() {
-  var sketch = Sketch.new(dimension: 3, row_budget: 4)
-  for n in 1..=100 { sketch.add([3.0 * F64(n), 4.0 * F64(n), 0.0]) }
+  // Four thermometers in kelvin, which warm and cool together.
+  var rng = random.new(1), sketch = Sketch.centred(dimension: 4, row_budget: 8)
+  for _ in 0..1000 {
+    warmth = 2.0 * rng.normal()
+    sketch.add([291.0, 293.0, 295.0, 297.0].map(level => level + warmth + 0.1 * rng.normal()))
+  }
 
   basis = sketch.leading(1).without_uncertain()
-  vector = [3.0, 4.0, 5.0]
-  for x in basis.coordinates(vector) { Console.print(x.to_fixed(2)) }  // 5.00
-  Console.print(basis.unexplained_share(vector).to_fixed(2))           // 0.50
+  healthy = [294.1, 295.9, 298.0, 300.1]
+  broken = [294.1, 295.9, 296.0, 300.1]
+  Console.print(basis.oddness(healthy).to_fixed(1))  // 0.9
+  Console.print(basis.oddness(broken).to_fixed(1))   // 102.9
+  if basis.residual(broken).find_max_by(x => x.abs()) is some(sensor) {
+    Console.print("check sensor {sensor}")           // check sensor 2
+  }
 }
 ```
 
-demo/main.stet merges the sketches of two loggers, and uses the result to find a broken sensor.
+demo/main.stet merges the sketches of two loggers that saw different levels, picks an alarm level, and finds one broken sensor among 200.
+
+## Centred or plain
+A *centred* sketch learns the sensors' *levels*, which are the mean of all its readings, merged ones included. Its energies, directions and bound are those of the readings less the present levels. The levels take no row of the budget, and a sensor that never moves adds no energy. A basis keeps the levels of its moment, and takes them off each reading that it measures.
+
+A *plain* sketch measures vectors as they came, and its levels are zeros. If your sensors sit far from zero, that becomes its first direction, so use a centred one. The two kinds can't be merged.
+
+## Picking an alarm level
+A basis's `usual()` is the energy that its directions leave unexplained in an average reading. A reading's `oddness` is its own unexplained energy divided by that, so a healthy one scores about 1, or somewhat less when the bound is large. Raise alarms by oddness, and not by `unexplained_share`, which is high for a reading that's merely quiet.
+
+1. Sketch healthy readings, many more than there are directions, over all the conditions that you expect. A fault that's fed in is learned as usual.
+2. Ask for just the directions that stand well above the rest, and leave out uncertain ones. A fault along a direction that you keep isn't seen. If they explain everything, there's nothing to compare with, so ask for fewer.
+3. Score some healthy readings that the sketch hasn't seen, and set the alarm above the highest, with a margin. The demo uses 1.5 times the highest. With few sensors, healthy scores vary much more than with hundreds.
+4. With no such readings, start high. Oddness averages at most 1 over the readings that were fed in, so at most one in 100 of those reaches 100, one in 10 reaches 10, and so on.
+
+One sensor among many that's off by `e` adds about `e² / usual()`, which tells you the smallest fault that a level can catch. The largest entry of `residual` says which sensor to check.
 
 ## The bound
 The *energy* along a direction is the sum of the squares of the vectors' coordinates along it. Up to rounding, along every direction:
@@ -27,69 +51,85 @@ The *energy* along a direction is the sum of the squares of the vectors' coordin
 A direction that's weaker than `error_bound` is marked uncertain, since the sketch may have lost a stronger one. That's the basis's `error_bound`, which is the sketch's plus any rounding noise that `leading` left out.
 
 - **Choosing a budget.** Half of it holds the main directions and the rest takes new vectors. For any k up to half the budget, the bound is at most the energy outside the best k directions, divided by `row_budget / 2 + 1 - k`. Four times the directions that you want is a good start. After a merge, the smallest budget is the one that counts.
-- **The mean isn't taken out.** If your sensors sit far from zero, subtract their usual levels first, or those become the first direction, and even a broken sensor scores near 0.
 - **Sensors that depend exactly on others,** such as a total beside its parts, can leave a direction that's only rounding, and yet is above a bound that's near 0. Leave such a sensor out, or ask for no more directions than the readings can have.
-- **Rounding** isn't part of the bound, and grows with the stream and the dimension. In tests of up to five million vectors or a million sensors it stays under `(1e-13 + 1e-15 * count + 1e-17 * dimension) * total_energy`. The worst cases are one strong vector followed by the same faint one over and over, and sensors that all read the same.
+- **Rounding** isn't part of the bound, and grows with the stream and the dimension. In tests of up to five million vectors or a million sensors it stays under `(1e-13 + 1e-15 * count + 1e-17 * dimension) * total_energy`. The worst cases are one strong vector followed by the same faint one over and over, and sensors that all read the same. A centred sketch stays under that too, of its centred total, in tests of 100,000 readings whose levels are a billion times their movement. A basis takes off the levels as rounded to an F64, so oddness means little for movement in a reading's last digit or two.
 
 ## Calls
 | On a `Sketch` | What it does |
 |-|-|
-| `Sketch.new(dimension, row_budget)` | Makes an empty sketch. Both numbers are at least 1. |
+| `Sketch.new(dimension, row_budget)` | Makes an empty plain sketch. Both numbers are at least 1. |
+| `Sketch.centred(dimension, row_budget)` | Makes an empty centred sketch. |
 | `add(vector)` | Adds one vector. |
-| `merge(other)` | Adds all that another sketch has seen. Their budgets may differ. |
+| `merge(other)` | Adds all that another sketch of the same kind has seen. Their budgets and levels may differ, and the gap between the levels counts as energy. |
 | `leading(limit)` | Returns a `Basis` of the strongest directions. Keep it to measure many vectors. |
-| `energy_along(direction)` | Returns the sketch's energy along any direction. |
+| `energy_along(direction)` | Returns the sketch's energy along any direction. No levels come off a direction. |
+| `is_centred`, `levels()` | Say which kind it is, and where the sensors rest. |
 | `count`, `total_energy`, `error_bound`, `row_count()` | Say what it has seen, may have lost and holds. |
 
 | On a `Basis` | What it does |
 |-|-|
 | `directions` | Lists each one's unit `vector`, its `energy` and `is_uncertain`, strongest first. |
 | `error_bound` | Says how strong a direction has to be, not to be marked uncertain. |
+| `levels()` | Returns the levels that the next calls take off a vector. |
 | `without_uncertain()` | Returns the basis without its uncertain directions. |
 | `coordinates(vector)` | Returns how far the vector reaches along each direction. |
 | `unexplained_share(vector)` | Scores the share of its energy that the directions don't explain, from 0 to 1. |
 | `residual(vector)` | Returns the unexplained part itself, sensor by sensor. |
+| `usual()` | Returns the sketch's total energy, less these directions' energies, divided by its count. |
+| `oddness(vector)` | Returns the residual's squared length divided by the usual. |
 
-A call fails with a `Problem` for a vector of the wrong size, a NaN or an infinity, a direction of zeros, or numbers that would overflow, which includes a total energy over 1e300. To save or send a sketch, use `bytes.encode` or `json.encode`.
+A call fails with a `Problem` for a vector of the wrong size, a NaN or an infinity, a direction of zeros, or numbers that would overflow, which includes a total energy or one reading's squared length over 1e300. A merge of a plain and a centred sketch fails with `:mixed_kinds`. `oddness` fails with `:nothing_to_compare` if there were no readings, or the usual is at most 1e-12 of the total energy per reading.
 
-A vector takes about `dimension * row_budget + row_budget²` steps, on average. On one core of a server, bench/main.stet adds a vector of 500 numbers in about 15 µs with 32 rows and 240 µs with 128, and scores one in 2 µs.
+To save or send a sketch, use `bytes.encode` or `json.encode`. One that was saved before there were centred sketches reads as plain. Update the programs that read sketches before those that write them: an older one refuses today's bytes, and takes a centred sketch's JSON for a plain one.
+
+A vector takes about `dimension * row_budget + row_budget²` steps, on average. On one core of a server, bench/main.stet adds a vector of 500 numbers in about 15 µs with 32 rows and 240 µs with 128, and scores one in 2 µs. At those sizes, a centred sketch takes up to a fifth longer.
 
 ## What's proved
 These cover every call that doesn't panic. Some rest on the checks in the next section.
 
 **Sizes and totals**
-- A sketch never holds more rows than its budget, its count or twice its dimension, and its budget never changes. (`leading` works on a temporary copy of the rows.)
+- A sketch never holds more rows than its budget, its count or twice its dimension, and its budget and its kind never change. (`leading` works on a temporary copy of the rows.)
 - The count starts at 0, and goes up by exactly 1 for each vector that's accepted, and by the other's count in a merge.
-- The total energy starts at 0, goes up by each vector's energy or the other's total, and stays from 0 to 1e300. That a vector's energy is its squared length is only tested.
-- `add` and `merge` are refused exactly when the size is wrong, an entry isn't finite, or the count or the total energy would be too large. A call that's refused changes nothing.
+- The total energy starts at 0, goes up by the energy of each vector's row, or in a merge by the other's total and the gap's row, and stays from 0 to 1e300. That a vector's energy is its squared length is only tested.
+- `add` and `merge` are refused exactly when the size is wrong, an entry isn't finite, the kinds differ, or the count, the total energy or a reading's own would be too large. A merge reports a wrong size first, and then mixed kinds. A call that's refused changes nothing, the levels included.
+
+**Levels**
+- They have the sketch's dimension, and are zeros if it's plain or empty. A centred sketch's first reading sets them, and adds no row and no energy. A basis has the levels that its sketch had.
+- A plain sketch's row for a vector is the vector. A centred one's is the gap from its levels, and a merge of two that have readings adds one row for the gap between theirs.
+- While a sensor has only ever read one value, in merged sketches too, that's its level and every gap is exactly 0 there. That rotating the rows keeps that 0 is only tested.
+- That the levels come to the mean, and that each gap has the right length, is only tested.
 
 **The bound**
 - It starts at 0, is never negative or NaN, and never falls. After a merge it's at least the two bounds together.
 - While there's room, `add` and `merge` keep every row as it came, and add no error of their own.
-- A merge puts in each of the other's rows once, by the step that `add` uses. That a full sketch does nothing else to its rows between those steps is only tested.
+- A merge puts in each of the other's rows once, and then any gap, by the step that `add` uses. That a full sketch does nothing else to its rows between those steps is only tested.
 - To make room, a sketch rotates its rows and shrinks them. The bound then grows by the shrink's loss, and by the noise that the rotation says it dropped. The shrink gives up no row that's stronger than that loss, and multiplies each of the others by the factor that takes that loss from it. The factor's accuracy is proved for energies from 1e-50 to 1e50.
 - The proofs stop at the rotation. That it keeps the energy along every direction, and reports its noise truly, is only tested. So the inequality under "The bound" isn't proved.
 
 **Directions and scores**
 - `leading` returns as many directions as were asked for, or all that the rotation finds if that's fewer. They have the highest energies of those, strongest first, and each energy is above 0.
 - A basis's bound is the sketch's, plus the noise that the rotation says it dropped. A direction is marked uncertain exactly when its reported energy is under that, and `without_uncertain` removes just those.
-- Each coordinate is the vector's dot product with that direction. `coordinates` is refused exactly when the size is wrong, or an entry or a coordinate isn't finite.
+- Each coordinate is the dot product of that direction with the vector less the levels. `coordinates` is refused exactly when the size is wrong, or an entry, that difference or a coordinate isn't finite.
 - A residual is finite, and has the vector's size.
-- A score is from 0 to 1, and never NaN. A vector of zeros scores 0, and with no directions any other score is 1.
+- A share is from 0 to 1, and never NaN. A vector at the levels has a share of 0, and with no directions any other share is 1.
+- The usual is as the table above says, also after `without_uncertain`. It's never negative, and is 0 with no readings.
+- An oddness is finite and never negative. It's refused for a wrong size first, then for an entry that isn't finite, and then exactly when there's nothing to compare with. Any other refusal is `:too_large`. Its value, and that it's only too large on an overflow, are only tested.
 
 **Reading a saved sketch**
-- A sketch that's read keeps the limits above on its rows, its total and its bound.
+- A sketch that's read keeps the limits above on its rows, its total, its bound and its levels, and has the kind and the levels that were saved.
 - Its rows hold at most 1.11 times its total energy, and if its bound or its count is 0, at least 0.89 times. That's proved for totals from 1e-50 to 1e50, and rows that hold up to 1e50. Adding up what the rows hold, and the much closer limits in NOTES.md, are only tested.
 
 ## What's checked on every call
 A check that fails is a panic. No input is known to cause one.
-- A vector's or a row's energy isn't negative or NaN. The proofs that the total, the bound and the score are never negative or NaN rest on this.
+- A vector's or a row's energy isn't negative or NaN. The proofs that the total, the bound, the share and the oddness are never negative or NaN rest on this.
+- The levels are finite, and the remainders that are kept beside them are too small to change them. The same test refuses a saved sketch.
 - A rotation's rows become orthogonal within 64 passes.
 - A rotation keeps its rows' total energy to one part in a million, unless that's under 1e-270. So `leading` finds at least one direction if any row has that much.
 
 ## What's only tested
 The streams in these tests have ties, repeats, large offsets and scales from 1e-165 to 1e145.
-- The bound itself, for a sketch and for a basis of all its directions, and that it's as small as "Choosing a budget" says: against the best k directions for up to 20 sensors, and the best k axes beyond that. Sketches and merges of up to 300 sensors are compared with the true covariance along all directions at once. Longer streams, and up to a million sensors, are checked along a few directions.
+- The bound itself, for a sketch and for a basis of all its directions, and that it's as small as "Choosing a budget" says: against the best k directions for up to 20 sensors, and the best k axes beyond that. Sketches and merges of up to 300 sensors are compared with the true covariance along all directions at once. Longer streams, and up to a million sensors, are checked along a few directions. Centred sketches are compared with the covariance about the true mean, and their levels with that mean, through adds and merges at different levels.
 - That the directions are orthonormal, have the right sign, and hold all that the sketch does, and that `energy_along` agrees with them, for up to 300 sensors.
-- The values of the residual and the score, and that an ordinary vector gets a score, for up to 600 sensors.
+- The values of the residual and the share, and that an ordinary vector gets a share, for up to 600 sensors.
+- That the oddness of the readings that were fed in averages at most 1, up to rounding, for both kinds and up to 12 sensors.
 - That every sketch reads back as it was written.

@@ -81,3 +81,32 @@ fn expect_average_oddness(basis: Basis, sketch: Sketch, vectors: [List<F64>]) {
   most_missing = F64(basis.directions.size) * basis.error_bound
   expect -rounding - shift <= (1.0 - average) * unexplained <= most_missing + rounding
 }
+
+test "README.md's example finds the broken thermometer" {
+  var rng = random.new(1), sketch = Sketch.centred(dimension: 4, row_budget: 8)
+  for _ in 0..1000 {
+    warmth = 2.0 * rng.normal()
+    sketch.add([291.0, 293.0, 295.0, 297.0].map(level => level + warmth + 0.1 * rng.normal()))
+  }
+
+  basis = sketch.leading(1).without_uncertain()
+  broken = [294.1, 295.9, 296.0, 300.1]
+  expect basis.oddness([294.1, 295.9, 298.0, 300.1]).to_fixed(1) == "0.9"
+  expect basis.oddness(broken).to_fixed(1) == "102.9"
+  expect basis.residual(broken).find_max_by(x => x.abs()) == 2
+}
+
+// This is what README.md's advice on alarms rests on.
+test "new healthy readings score about 1, and a fault adds its square over the usual" {
+  var rng = random.new(1), sketch = Sketch.centred(100, 40)
+  readings = stream(:few_patterns, 100, 1200, edit rng).map(vector => vector.map(x => x + 293.15))
+  for reading in readings[..1000] { sketch.add(reading) }
+  basis = sketch.leading(3)
+  healthy = readings[1000..].sum(reading => basis.oddness(reading)) / 200.0
+  expect 0.8 <= healthy <= 1.0
+
+  var broken = copy readings[1000..]
+  for edit reading in broken { reading[7] += 2.0 }
+  added = broken.sum(reading => basis.oddness(reading)) / 200.0 - healthy
+  expect 0.9 <= added / (4.0 / basis.usual()) <= 1.0
+}
