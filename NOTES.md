@@ -16,6 +16,7 @@ None.
 10. A centred sketch's levels are the mean of every reading that was accepted, here or by a sketch that was merged in.
 11. A sensor that never moves adds exactly no energy to a centred sketch. With levels up to a billion times the typical movement, and up to 100,000 readings, rounding stays under a millionth of the total energy.
 12. Up to rounding, the oddness of the readings that I fed in averages at most 1.
+13. Up to rounding, removing a sensor doesn't change the sketch's energy along any direction among the other sensors. The rules above then hold of my readings without that sensor.
 
 ## Other rules
 - A vector of zeros is accepted and counted.
@@ -26,6 +27,9 @@ None.
 - The bound has no floor for rounding, and a saved sketch has no checksum. The owner decided both.
 - A sketch uses at most twice its dimension in rows, whatever its budget, since that already loses nothing.
 - A direction that's 1e12 times shorter than the vectors that it's mixed into, or has an energy under 1e-290, is treated as rounding noise. Its energy goes into the sketch's bound when it's dropped to make room, and into the basis's bound when `leading` leaves it out.
+- A negative position is refused like one past the last sensor.
+- A removal never raises the total energy, even by rounding. What's left is what the rows still hold plus all that the sketch had lost, and is accurate even if the sensor dwarfed the others.
 - A merge can't tell whether two sketches saw the same vectors, so those are counted twice.
-- A saved sketch whose rows contradict its sizes or totals isn't read. The energy that its rows are missing from the total has to be at least its bound, and at most the bound times its dimension or its count, whichever is smaller. Rounding is allowed `1e-10 + 1e-14 * (count + dimension)` of the total, and never over a tenth. A centred sketch's first reading doesn't count toward its rows or its missing energy.
+- A saved sketch whose rows contradict its sizes or totals isn't read. The energy that its rows are missing from the total has to be its `lost_energy`, which is from its bound to the bound times its count. Without that field, it has to be at least the bound, and at most the bound times its dimension or its count, whichever is smaller. Rounding is allowed `1e-10 + 1e-14 * (count + dimension)` of the total, and never over a tenth. A centred sketch's first reading doesn't count toward its rows or its missing energy.
+- A saved sketch has `lost_energy` only if its other numbers don't give that exactly. One from before sensors could be removed never has it, so what it had lost is known only to the rounding of its total, and that rounding stays after a removal.
 - A saved centred sketch has levels exactly when its count is above 0. They aren't read if they have the wrong size, aren't finite, or have a remainder that's more than rounding.
