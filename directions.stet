@@ -44,6 +44,10 @@ pub type Sketch {
   pub readonly error_bound: F64,
   rows: List<Row>,
 
+  // What the rows are missing from the total. It's added up apart from both, since their difference
+  // is all rounding if one sensor dwarfs the rest.
+  lost_energy: F64,
+
   // It has no entries while the levels are zeros by rule, so those take no time or memory.
   mean: Mean,
 }
@@ -59,6 +63,7 @@ pub type Sketch {
   claim @count >= 0
   claim 0.0 <= @total_energy <= max_energy
   claim @error_bound >= 0.0  // So it's never NaN.
+  claim @lost_energy >= 0.0
   claim every method {
     @row_budget == old @row_budget
       and @dimension == old @dimension
@@ -83,6 +88,7 @@ pub fn Sketch.new(dimension: Dimension, row_budget: RowBudget) -> Sketch {
     total_energy: 0.0,
     error_bound: 0.0,
     rows: [],
+    lost_energy: 0.0,
     mean: Mean.empty(),
   }
 }
@@ -213,6 +219,7 @@ pub fn Sketch.merge(edit self, other: Sketch) fails Problem {
   gap = @gap_to(other.mean, other.count)
   @add_to_totals(other.count, other.total_energy + (gap?.energy else 0.0), other.mean)
   @error_bound += other.error_bound
+  @lost_energy += other.lost_energy
   for row in other.rows { @insert(row) }
   if take gap is some(row) { @insert(row) }
 }
@@ -287,8 +294,11 @@ fn Sketch.insert(edit self, take row: Row) {
   claim if old @rows.size >= @capacity() { @has_made_room_in(old self) }
 
   if @rows.size >= @capacity() {
-    @error_bound += rotate_to_principal(edit @rows, @dimension)
-    @error_bound += shrink(edit @rows, @capacity() / 2)
+    noise = rotate_to_principal(edit @rows, @dimension)
+    energies = @rows.map(each => F64(each.energy))
+    loss = shrink(edit @rows, @capacity() / 2)
+    @error_bound = @error_bound + noise + loss
+    @lost_energy = @lost_energy + noise + energies.sum(energy => min(energy, loss))
   }
 
   @rows.push(row)
@@ -384,13 +394,16 @@ pub data SavedSketch {
 
   // Only a centred sketch has this.
   levels: SavedLevels? = none,
+
+  // It's left out if the other fields give it exactly. Older builds never wrote it.
+  lost_energy: F64? = none,
 }
 
 pub Sketch is Bytes, Json
 
 pub Sketch is StandIn {
   fn stand_in(self) -> SavedSketch {
-    SavedSketch {
+    saved = SavedSketch {
       dimension: @dimension,
       row_budget: @row_budget,
       count: @count,
@@ -399,12 +412,20 @@ pub Sketch is StandIn {
       rows: @rows.map(row => row.values),
       levels: if @is_centred { @mean } else { none },
     }
+
+    held = held_energy(@rows)
+    if saved.has_totals_for(held) and saved.implied_loss(held) == @lost_energy { return saved }
+    SavedSketch { ..saved, lost_energy: @lost_energy }
   }
 
   rejection = "must have rows and levels that agree with its sizes and its totals"
 
   fn from_stand_in(take saved: SavedSketch) -> Sketch? {
-    claim if result is some(sketch) { identical(sketch.stand_in(), old saved) }
+    claim if result is some(sketch) {
+      identical(SavedSketch { ..sketch.stand_in(), lost_energy: old saved.lost_energy }, old saved)
+        and if (old saved).lost_energy is some(lost) { sketch.lost_energy == lost }
+    }
+
     claim if result is some(sketch) { (old saved).has_totals_for(held_energy(sketch.rows)) }
 
     SavedSketch { dimension, row_budget, count, total_energy, error_bound, .. } = saved
@@ -412,19 +433,40 @@ pub Sketch is StandIn {
     rows = saved.rows.map(values => Row.of(values))
     if rows.size > min(min(row_budget, 2 * dimension), saved.rows_taken()) { return none }
     if rows.any(row => row.values.size != dimension) { return none }
-    if not saved.has_totals_for(held_energy(rows)) { return none }
+    held = held_energy(rows)
+    if not saved.has_totals_for(held) { return none }
+    lost_energy = saved.lost_energy else saved.implied_loss(held)
 
     is_centred = saved.levels is not none
     mean = saved.levels else Mean.empty()
     if mean.values.size != (if is_centred and count > 0 { dimension } else { 0 }) { return none }
 
-    Sketch { dimension, row_budget, is_centred, count, total_energy, error_bound, rows, mean }
+    Sketch {
+      dimension,
+      row_budget,
+      is_centred,
+      count,
+      total_energy,
+      error_bound,
+      rows,
+      lost_energy,
+      mean,
+    }
   }
 }
 
 // How many rows ever went in. A centred sketch's first reading only sets its levels.
 fn SavedSketch.rows_taken(self) -> Int {
   if @levels is not none and @count > 0 { @count - 1 } else { @count }
+}
+
+// The bound is the most that's missing along each of the orthogonal directions that the vectors
+// span. More can be missing once a sensor is removed, and then `lost_energy` has to say so.
+fn SavedSketch.most_implied_loss(self) -> F64 { F64(min(@dimension, @rows_taken())) * @error_bound }
+
+// Returns what the rows are missing from the total, less any rounding that the bound rules out.
+fn SavedSketch.implied_loss(self, held: F64) -> F64 {
+  max(min(@total_energy - held, @most_implied_loss()), @error_bound)
 }
 
 // Whether some stream could have these totals, and leave rows that hold this much energy. A NaN
@@ -440,18 +482,22 @@ fn SavedSketch.has_totals_for(self, held: F64) -> Bool {
 
   // Rounding can move the rows and the total apart by about 5e-16 for each vector. This allows 20
   // times that, since to refuse a true sketch is to lose it, but a huge count is no excuse.
-  rounding = min(1e-10 + 1e-14 * (F64(@count) + F64(@dimension)), 0.1) * @total_energy
+  rounding_share = min(1e-10 + 1e-14 * (F64(@count) + F64(@dimension)), 0.1)
+  rounding = rounding_share * @total_energy
 
-  // The bound is energy that was taken out of the rows. It's also the most that's missing along
-  // each of the orthogonal directions that the vectors span.
+  // The bound is energy that was taken out of the rows, and no row gave up more than that.
+  most_lost = (1.0 + rounding_share) * F64(@rows_taken()) * @error_bound
+  if @lost_energy is some(lost) and not (@error_bound <= lost <= most_lost) { return false }
+
   missing = @total_energy - held
-  most_missing = F64(min(@dimension, @rows_taken())) * @error_bound
+  least_missing = @lost_energy else @error_bound
+  most_missing = @lost_energy else @most_implied_loss()
   prove if is_in_range { 0.0 <= rounding <= 0.101 * @total_energy }
-  prove if is_in_range and @error_bound >= 0.0 { @error_bound - rounding >= -rounding }
+  prove if is_in_range and least_missing >= 0.0 { least_missing - rounding >= -rounding }
   prove if is_in_range and -rounding <= missing { held <= 1.11 * @total_energy }
   prove if is_in_range and missing <= rounding { held >= 0.89 * @total_energy }
 
   0.0 <= @total_energy <= max_energy
     and @error_bound >= 0.0
-    and @error_bound - rounding <= missing <= most_missing + rounding
+    and least_missing - rounding <= missing <= most_missing + rounding
 }

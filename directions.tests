@@ -14,7 +14,7 @@ test "a full sketch shrinks every row by the strongest one that it gives up" {
 
   sketch.add([1.0, 0.0, 0.0, 0.0])
   expect sketch.row_count() == 3 and sketch.error_bound == 9.0
-  expect sketch.count == 5 and sketch.total_energy == 55.0
+  expect sketch.count == 5 and sketch.total_energy == 55.0 and sketch.lost_energy == 31.0
   expect sketch.energy_along([1.0, 0.0, 0.0, 0.0]) == 1.0
   expect sketch.energy_along([0.0, 1.0, 0.0, 0.0]).is_near(16.0, 1e-14)
   expect sketch.energy_along([0.0, 0.0, 1.0, 0.0]) == 0.0
@@ -33,6 +33,7 @@ test "what's dropped as rounding noise goes into the bound" {
   for vector in [[strong, weak], [strong, -weak], [0.0, 0.0]] { sketch.add(vector) }
   expect sketch.energy_along([0.0, 1.0]) == 0.0
   expect (sketch.error_bound / (2.0 * weak * weak)).is_near(1.0, 1e-4)
+  expect sketch.lost_energy == sketch.error_bound
 }
 
 test "a budget far above the dimension isn't used, and only rounding noise is lost" {
@@ -86,6 +87,7 @@ test "a merge adds up the counts, the energies and the bounds" {
   for vector in [[2.0, 0.0], [0.0, 2.0], [0.0, 4.0]] { second.add(vector) }
   first.merge(second)
   expect first.count == 6 and first.total_energy == 35.0 and first.error_bound == 5.0
+  expect first.lost_energy == 10.0
   expect first.energy_along([1.0, 0.0]) == 9.0 and first.energy_along([0.0, 1.0]) == 16.0
 }
 

@@ -15,7 +15,7 @@ test "a sketch is written as its totals and its rows" {
 }
 
 // The first version of the package wrote these bytes, when its reader was less strict.
-test "a sketch that was saved earlier is read as plain, and is written with one more field" {
+test "a sketch that was saved earlier is read as plain, and is written with two more fields" {
   lines = [
     "86e80d593faf9923b466b745e403e22a99d349a10a504063f103627dceab37fcf83fb0a9e5d5efb9",
     "1d4080a9734092a3e53ff1033b08b6a20a1dea3f1390e8a95130c7bf89d1dddd4042bb3ff1032549",
@@ -27,9 +27,11 @@ test "a sketch that was saved earlier is read as plain, and is written with one 
   sketch = bytes.try_decode<Sketch>(saved) else panic("it should be read")
   expect sketch.count == 9 and sketch.row_count() == 3 and not sketch.is_centred
 
-  // The record has a seventh name, which is ad17 for `levels`, and its value is e0 for none.
+  // The new names are ad17 for `levels` and 0fde for `lost_energy`, and each value is e0 for none.
   expect codec.hex(bytes.encode(sketch))
-    == hex.replace("86e80d593faf9923b466b745e403", "87e80dad17593faf9923b466b745e403e0")
+    == hex
+      .replace("86e80d593faf9923b466b745e403", "88e80dad17593faf9923b466b70fde45e403e0")
+      .replace("f03f0409", "f03f04e009")
 }
 
 test "text from before there were centred sketches is read as plain" {
@@ -140,6 +142,30 @@ test "energy can't be missing along more directions than there were vectors" {
   expect not is_read(count: 0, total: each(27.0, 5e-324), bound: each(0.0, 13.5), rows: "[]")
   expect is_read(count: 0, total: 0.0, bound: 0.0, rows: "[]")
   expect not is_read(count: 1, total: 27.0, bound: 1.0, rows: "[[3,4]]")
+}
+
+test "the lost energy is written if the total is too large to show it" {
+  var sketch = Sketch.new(2, 2)
+  for vector in [[1e10, 0.0], [0.0, 1.0], [0.0, 3.0]] { sketch.add(vector) }
+  expect json.encode(sketch).ends_with(`"lost_energy":2}`)
+  expect json.decode<Sketch>(json.encode(sketch)) == sketch
+}
+
+// Whether the sample is read with these totals. Its three vectors left rows that hold 25.
+fn is_read_with_loss(total: F64, bound: F64, lost: F64) -> Bool {
+  totals = "\"total_energy\":{total},\"error_bound\":{bound},\"lost_energy\":{json.encode(lost)}"
+  json.try_decode<Sketch>(sample.replace(`"total_energy":27,"error_bound":1`, totals)) is not none
+}
+
+test "a saved lost energy has to be what the rows are missing" {
+  expect is_read_with_loss(total: 27.0, bound: 1.0, lost: 2.0)
+  wrong = each(1.999999, 2.000001, -2.0, F64.nan(), F64.infinity())
+  expect not is_read_with_loss(total: 27.0, bound: 1.0, lost: wrong)
+}
+
+test "a saved lost energy is from the bound to the bound times the count" {
+  expect is_read_with_loss(total: 28.0, bound: each(1.0, 3.0), lost: 3.0)
+  expect not is_read_with_loss(total: 28.0, bound: each(0.0, 0.999999, 3.000001), lost: 3.0)
 }
 
 test "a sketch can't have more rows than twice its dimension" {
