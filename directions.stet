@@ -16,7 +16,7 @@ import math
 import ./basis
 import ./numeric/mean { Mean }
 import ./numeric/rotation { Row, held_energy, is_strongest_first, rotate_to_principal }
-import ./numeric/vectors { energy_of, unit }
+import ./numeric/vectors { energy_of, unit, without_entry }
 import ./problem { check_size, check_vector }
 
 pub type Basis = basis.Basis
@@ -36,7 +36,8 @@ pub type Sketch {
   pub readonly row_budget: RowBudget,
   pub readonly is_centred: Bool,
 
-  // How many vectors were added, and the sum of their squared distances from the levels.
+  // How many vectors were added, and the sum of their squared distances from the levels. Of a
+  // removed sensor's energy, the part that the sketch had already lost stays in that sum.
   pub readonly count: Int,
   pub readonly total_energy: F64,
 
@@ -65,12 +66,11 @@ pub type Sketch {
   claim @error_bound >= 0.0  // So it's never NaN.
   claim @lost_energy >= 0.0
   claim every method {
-    @row_budget == old @row_budget
-      and @dimension == old @dimension
-      and @is_centred == old @is_centred
+    @row_budget == old @row_budget and @is_centred == old @is_centred
   }
-  claim every method {
-    @error_bound >= old @error_bound and @total_energy >= old @total_energy
+  claim every method { @error_bound >= old @error_bound }
+  claim every method except [remove_sensor] {
+    @dimension == old @dimension and @total_energy >= old @total_energy
   }
 
 // Makes an empty plain sketch for vectors of `dimension` numbers. Half of the budget holds the main
@@ -232,6 +232,25 @@ fn Sketch.gap_to(self, mean: Mean, count: Int) -> Row? {
 
   if @mean.values.is_empty() or mean.values.is_empty() { return none }
   Row.of(@mean.weighted_gap(@count, mean, count))
+}
+
+// Removes the sensor at a position, counted from 0, and moves the later ones down one place. The
+// total falls by the sketch's energy along it. If it's refused, the sketch is left as it was.
+pub fn Sketch.remove_sensor(edit self, position: Int) fails Problem {
+  if not (0 <= position < @dimension) { fail :no_such_sensor(position) }
+  if @dimension == 1 { fail :only_sensor }
+
+  shortened = @rows.map(row => Row.of(without_entry(row.values, position)))
+
+  // Subtracting the sensor's energy could leave only rounding, so what remains is added up afresh.
+  // If the sensor had none, that can round to just over the old total.
+  @total_energy = min(held_energy(shortened) + @lost_energy, @total_energy)
+  if not @mean.values.is_empty() { @mean = @mean.without(position) }
+  @dimension -= 1
+
+  // Twice the dimension may now be too few rows. Making room for that reason loses only noise.
+  @rows.clear()
+  for row in take shortened { @insert(row) }
 }
 
 // Returns the `limit` strongest directions, or all that the sketch has if that's fewer. It rotates

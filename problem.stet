@@ -8,6 +8,8 @@ pub type Problem =
   | too_many_vectors
   | nothing_to_compare
   | mixed_kinds
+  | no_such_sensor(Int)  // The position that was asked for.
+  | only_sensor
 
 pub data Mismatch { expected: Int, found: Int }
 
@@ -21,6 +23,8 @@ pub Problem is Shown {
       :too_many_vectors => "the count of vectors wouldn't fit in an Int"
       :nothing_to_compare => "the directions leave nothing unexplained to compare a reading with"
       :mixed_kinds => "a plain sketch and a centred one can't be merged"
+      :no_such_sensor(position) => "there's no sensor {position}, counting from 0"
+      :only_sensor => "a sketch's only sensor can't be removed"
     }
   }
 }

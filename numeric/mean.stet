@@ -2,6 +2,7 @@
 //
 // One F64 for each entry isn't enough. Far from zero, a late vector moves the mean by only a few of
 // its last digits, so the roundings pile up, and spoil every gap that's measured from it.
+import ./vectors { without_entry }
 
 // Each entry is its value plus its remainder, which is too small to change the value. The mean of
 // no vectors has no entries.
@@ -13,6 +14,13 @@ pub fn Mean.empty() -> Mean { Mean { values: [], remainders: [] } }
 
 pub fn Mean.of(vector: [F64]) -> Mean {
   Mean { values: vector.list(), remainders: List.filled(vector.size, 0.0) }
+}
+
+pub fn Mean.without(self, position: Int) -> Mean {
+  Mean {
+    values: without_entry(@values, position),
+    remainders: without_entry(@remainders, position),
+  }
 }
 
 // When two groups of vectors are pooled, their energy about the new mean is what each had about its

@@ -27,6 +27,13 @@ pub fn unit(vector: [F64]) -> List<F64>? {
   scaled.map(x => x / length)
 }
 
+// Returns a copy in which the entries after `position` have moved down one place.
+pub fn without_entry(vector: [F64], position: Int) -> List<F64> {
+  require 0 <= position < vector.size
+
+  vector[..position] + vector[position + 1..]
+}
+
 pub simd fn subtract_multiple(edit vector: [F64], factor: F64, other: [F64]) {
   require other.size == vector.size
 
