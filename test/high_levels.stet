@@ -56,13 +56,36 @@ fn minus(a: [F64], b: [F64]) -> List<F64> { List.filled_by(a.size, i => a[i] - b
 fn check(order: Order, dimension: Dimension, budget: RowBudget, batch_size: Int) {
   var rng = random.new(1)
   readings = readings_in(order, dimension, edit rng)
-  sketch = sketch_of(readings, dimension, budget, batch_size)
+  compare(sketch_of(readings, dimension, budget, batch_size), readings, order, batch_size)
+}
+
+// Sensor 0 reads 0 for the last tenth of the stream, which gives it 1e17 times the others' energy.
+fn check_dead_sensor(order: Order, dimension: Dimension, budget: RowBudget, batch_size: Int) {
+  var rng = random.new(1)
+  var readings = readings_in(order, dimension, edit rng)
+  for edit reading in readings[count - count / 10..] { reading[0] = 0.0 }
+
+  var sketch = sketch_of(readings, dimension, budget, batch_size)
+  sketch.remove_sensor(0)
+  if bytes.try_decode<Sketch>(bytes.encode(sketch)) is none { fail NotReadBack { count } }
+  for edit reading in readings { _ = reading.remove(0) }
+  compare(sketch, readings, order, batch_size, may_stay: sketch.error_bound)
+}
+
+// The total may include as much as `may_stay` of a removed sensor's energy.
+fn compare(
+  sketch: Sketch,
+  readings: [List<F64>],
+  order: Order,
+  batch_size: Int,
+  may_stay: F64 = 0.0,
+) {
   movements = less_mean(readings)
   total = math.exact_sum(movements.map(movement => math.dot(movement, movement)))
 
   // This is README.md's allowance, which is far under the millionth that's promised.
   allowed = (1e-13 + 1e-15 * F64(count)) * total
-  var errors: List<F64> = [(sketch.total_energy - total).abs()]
+  var errors: List<F64> = [total - sketch.total_energy, sketch.total_energy - total - may_stay]
   for direction in sketch.leading(3).directions {
     energy = math.exact_sum(movements.map(each => math.dot(each, direction.vector).powi(2)))
     missing = energy - sketch.energy_along(direction.vector)
@@ -78,8 +101,10 @@ fn main() {
   for order in Order.all {
     for batch_size in [1, 999, count] {
       check(order, dimension: 3, budget: 6, batch_size: batch_size)
+      check_dead_sensor(order, dimension: 3, budget: 6, batch_size: batch_size)
     }
   }
 
   check(:sorted, dimension: 300, budget: 16, batch_size: 30_000)
+  check_dead_sensor(:shuffled, dimension: 200, budget: 16, batch_size: 30_000)
 }

@@ -59,6 +59,25 @@ fn check_level_vectors(dimension: Dimension, level: F64) {
   check_missing(sketch, energy - sketch.energy_along(vector), rounding)
 }
 
+// Every sensor has the same readings, so each one that's removed takes an equal part of the energy.
+fn check_removals(dimension: Dimension, row_budget: RowBudget, removals: Int) {
+  var sketch = Sketch.new(dimension, row_budget)
+  for _ in 0..row_budget { sketch.add(List.filled(dimension, 0.5)) }
+  for _ in 0..removals {
+    sketch.remove_sensor(sketch.dimension / 2)
+    check_read_back(sketch)
+
+    energy = 0.25 * F64(sketch.count * sketch.dimension)
+    rounding = (1e-13 + 1e-15 * F64(sketch.count) + 1e-17 * F64(dimension)) * energy
+    check_missing(sketch, energy - sketch.total_energy, rounding)
+    check_missing(
+      sketch,
+      energy - sketch.energy_along(List.filled(sketch.dimension, 1.0)),
+      rounding,
+    )
+  }
+}
+
 fn check_missing(sketch: Sketch, missing: F64, rounding: F64) {
   if not (-rounding <= missing <= sketch.error_bound + rounding) {
     fail OutsideBound { dimension: sketch.dimension, missing, error_bound: sketch.error_bound }
@@ -88,4 +107,6 @@ fn main() {
 
   check_faint_repeats(2, 2, 1e-8, repeats: 5_000_000)
   for step in 0..60 { check_level_vectors(1_000_000, 0.1 + 0.013 * F64(step)) }
+  check_removals(1_000_000, 8, removals: 3)
+  check_removals(200, 400, removals: 199)
 }
