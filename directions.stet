@@ -237,6 +237,29 @@ fn Sketch.gap_to(self, mean: Mean, count: Int) -> Row? {
 // Removes the sensor at a position, counted from 0, and moves the later ones down one place. The
 // total falls by the sketch's energy along it. If it's refused, the sketch is left as it was.
 pub fn Sketch.remove_sensor(edit self, position: Int) fails Problem {
+  spec exists = 0 <= position < old @dimension
+  claim succeeds == (exists and old @dimension > 1)
+  claim (fails :no_such_sensor(_)) == not exists
+  claim (fails :only_sensor) == (exists and old @dimension == 1)
+  claim if succeeds { @dimension == old @dimension - 1 } else { identical(self, old self) }
+  claim @count == old @count and @total_energy <= old @total_energy
+  claim if succeeds { is_all_but(position, @levels(), of: (old self).levels()) }
+
+  // Each row goes back in once and in order, with every other sensor's entry as it was.
+  spec whole_rows = old @rows
+  claim if succeeds { Sketch.insert.calls.size == whole_rows.size }
+  claim before Sketch.insert(_, row) {
+    whole_rows.get(Sketch.insert.calls.size) is some(whole)
+      and is_all_but(position, row.values, of: whole.values)
+  }
+
+  // If they all still fit, nothing else happens to them or to the bound.
+  claim if succeeds and whole_rows.size <= 2 * @dimension {
+    @error_bound == old @error_bound
+      and @rows.size == whole_rows.size
+      and every i, row in @rows { is_all_but(position, row.values, of: whole_rows[i].values) }
+  }
+
   if not (0 <= position < @dimension) { fail :no_such_sensor(position) }
   if @dimension == 1 { fail :only_sensor }
 
@@ -251,6 +274,12 @@ pub fn Sketch.remove_sensor(edit self, position: Int) fails Problem {
   // Twice the dimension may now be too few rows. Making room for that reason loses only noise.
   @rows.clear()
   for row in take shortened { @insert(row) }
+}
+
+spec fn is_all_but(position: Int, values: [F64], of: [F64]) -> Bool {
+  values.size == of.size - 1 and every i, x in values {
+    identical(x, if i < position { of[i] } else { of[i + 1] })
+  }
 }
 
 // Returns the `limit` strongest directions, or all that the sketch has if that's fewer. It rotates
@@ -317,7 +346,7 @@ fn Sketch.insert(edit self, take row: Row) {
     energies = @rows.map(each => F64(each.energy))
     loss = shrink(edit @rows, @capacity() / 2)
     @error_bound = @error_bound + noise + loss
-    @lost_energy = @lost_energy + noise + energies.sum(energy => min(energy, loss))
+    @lost_energy = @lost_energy + noise + shrunk_away(energies, loss)
   }
 
   @rows.push(row)
@@ -366,6 +395,14 @@ fn shrink(edit rows: List<Row>, keep: Size) -> F64 {
   }
 
   loss
+}
+
+// Returns all that a shrink takes from rows with these energies.
+fn shrunk_away(energies: [F64], loss: F64) -> F64 {
+  proved require loss >= 0.0, energies.all(energy => energy >= 0.0)
+  claim result >= 0.0
+
+  energies.sum(energy => min(energy, loss))
 }
 
 spec fn shrink_loss(rows: [Row], keep: Size) -> F64 {
