@@ -1,7 +1,7 @@
 # Notes
 
 ## Open questions about the spec
-None.
+- You accepted that older builds refuse the bytes of builds with centred sketches. Is that acceptable once more? Removal adds a saved field, `lost_energy`, to keep rules 9, 11 and 12, so the last build refuses today's bytes even if no sensor was removed. I took it that it is.
 
 ## Rules that must always hold
 1. My sketch never holds more rows than its budget, even partway through a merge.

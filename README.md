@@ -43,6 +43,30 @@ A basis's `usual()` is the energy that its directions leave unexplained in an av
 
 One sensor among many that's off by `e` adds about `e² / usual()`, which tells you the smallest fault that a level can catch. The largest entry of `residual` says which sensor to check.
 
+## When a sensor dies
+A dead sensor makes every reading odd, which hides any other fault. Remove it and carry on, with no need for the old readings. To continue the example, say that thermometer 1 now reads 0:
+
+```stet
+var live: List<Int> = [0, 1, 2, 3]  // Which thermometer is at each position.
+sketch.remove_sensor(1)
+_ = live.remove(1)
+
+fresh = sketch.leading(1).without_uncertain()
+raw = [294.1, 0.0, 298.0, 298.1]
+reading = live.map(sensor => raw[sensor])
+Console.print(fresh.oddness(reading).to_fixed(1))  // 128.1
+if fresh.residual(reading).find_max_by(x => x.abs()) is some(position) {
+  Console.print("check sensor {live[position]}")   // check sensor 3
+}
+```
+
+- **Later sensors move down one place.** Positions count from 0, and the sketch takes only readings, directions and merges of the new size.
+- **Each logger has to remove the same sensor.** A merge sees only the sizes, so it can't tell if they removed different ones, and would mix up their sensors.
+- **Make a new basis, and pick the alarm level again.** An earlier basis answers as before, for readings of the old size.
+- The kind, the budget, the count and the other sensors' levels stay. Up to rounding, so do the bound and the energy along any direction among the other sensors.
+- The total energy falls by the sketch's energy along the sensor. What the sketch had already lost of that sensor's energy, which is at most the bound, stays in the total, and so in `usual()`.
+- It's fine if the dead sensor's readings were fed in for a while, though they may have raised the bound. But if an older build saved the sketch after that, the rounding of its total then stays in the new total. That shows if the sensor had over about 1e9 times the others' energy.
+
 ## The bound
 The *energy* along a direction is the sum of the squares of the vectors' coordinates along it. Up to rounding, along every direction:
 
@@ -50,7 +74,7 @@ The *energy* along a direction is the sum of the squares of the vectors' coordin
 
 A direction that's weaker than `error_bound` is marked uncertain, since the sketch may have lost a stronger one. That's the basis's `error_bound`, which is the sketch's plus any rounding noise that `leading` left out.
 
-- **Choosing a budget.** Half of it holds the main directions and the rest takes new vectors. For any k up to half the budget, the bound is at most the energy outside the best k directions, divided by `row_budget / 2 + 1 - k`. Four times the directions that you want is a good start. After a merge, the smallest budget is the one that counts.
+- **Choosing a budget.** Half of it holds the main directions and the rest takes new vectors. For any k up to half the budget, the bound is at most the energy outside the best k directions, divided by `row_budget / 2 + 1 - k`. Four times the directions that you want is a good start. After a merge, the smallest budget is the one that counts. After a removal, the energy outside those directions still includes the removed sensor's.
 - **Sensors that depend exactly on others,** such as a total beside its parts, can leave a direction that's only rounding, and yet is above a bound that's near 0. Leave such a sensor out, or ask for no more directions than the readings can have.
 - **Rounding** isn't part of the bound, and grows with the stream and the dimension. In tests of up to five million vectors or a million sensors it stays under `(1e-13 + 1e-15 * count + 1e-17 * dimension) * total_energy`. The worst cases are one strong vector followed by the same faint one over and over, and sensors that all read the same. A centred sketch stays under that too, of its centred total, in tests of 100,000 readings whose levels are a billion times their movement. A basis takes off the levels as rounded to an F64, so oddness means little for movement in a reading's last digit or two.
 
@@ -61,6 +85,7 @@ A direction that's weaker than `error_bound` is marked uncertain, since the sket
 | `Sketch.centred(dimension, row_budget)` | Makes an empty centred sketch. |
 | `add(vector)` | Adds one vector. |
 | `merge(other)` | Adds all that another sketch of the same kind has seen. Their budgets and levels may differ, and the gap between the levels counts as energy. |
+| `remove_sensor(position)` | Removes one sensor, counted from 0, and moves the later ones down. |
 | `leading(limit)` | Returns a `Basis` of the strongest directions. Keep it to measure many vectors. |
 | `energy_along(direction)` | Returns the sketch's energy along any direction. No levels come off a direction. |
 | `is_centred`, `levels()` | Say which kind it is, and where the sensors rest. |
@@ -78,9 +103,9 @@ A direction that's weaker than `error_bound` is marked uncertain, since the sket
 | `usual()` | Returns the sketch's total energy, less these directions' energies, divided by its count. |
 | `oddness(vector)` | Returns the residual's squared length divided by the usual. |
 
-A call fails with a `Problem` for a vector of the wrong size, a NaN or an infinity, a direction of zeros, or numbers that would overflow, which includes a total energy or one reading's squared length over 1e300. A merge of a plain and a centred sketch fails with `:mixed_kinds`. `oddness` fails with `:nothing_to_compare` if there were no readings, or the usual is at most 1e-12 of the total energy per reading.
+A call fails with a `Problem` for a vector of the wrong size, a NaN or an infinity, a direction of zeros, or numbers that would overflow, which includes a total energy or one reading's squared length over 1e300. A merge of a plain and a centred sketch fails with `:mixed_kinds`. `remove_sensor` fails with `:no_such_sensor` for a position that's negative or past the last, and otherwise with `:only_sensor` if there's no other. `oddness` fails with `:nothing_to_compare` if there were no readings, or the usual is at most 1e-12 of the total energy per reading.
 
-To save or send a sketch, use `bytes.encode` or `json.encode`. One that was saved before there were centred sketches reads as plain. Update the programs that read sketches before those that write them: an older one refuses today's bytes, and takes a centred sketch's JSON for a plain one.
+To save or send a sketch, use `bytes.encode` or `json.encode`. One that was saved before there were centred sketches reads as plain. Update the programs that read sketches before those that write them: one from before sensors could be removed refuses today's bytes, and may refuse the JSON of a sketch that has had one removed. One from before centred sketches also takes a centred sketch's JSON for a plain one.
 
 A vector takes about `dimension * row_budget + row_budget²` steps, on average. On one core of a server, bench/main.stet adds a vector of 500 numbers in about 15 µs with 32 rows and 240 µs with 128, and scores one in 2 µs. At those sizes, a centred sketch takes up to a fifth longer.
 
@@ -90,7 +115,7 @@ These cover every call that doesn't panic. Some rest on the checks in the next s
 **Sizes and totals**
 - A sketch never holds more rows than its budget, its count or twice its dimension, and its budget and its kind never change. (`leading` works on a temporary copy of the rows.)
 - The count starts at 0, and goes up by exactly 1 for each vector that's accepted, and by the other's count in a merge.
-- The total energy starts at 0, goes up by the energy of each vector's row, or in a merge by the other's total and the gap's row, and stays from 0 to 1e300. That a vector's energy is its squared length is only tested.
+- The total energy starts at 0, goes up by the energy of each vector's row, or in a merge by the other's total and the gap's row, falls only in a removal, and stays from 0 to 1e300. That a vector's energy is its squared length is only tested.
 - `add` and `merge` are refused exactly when the size is wrong, an entry isn't finite, the kinds differ, or the count, the total energy or a reading's own would be too large. A merge reports a wrong size first, and then mixed kinds. A call that's refused changes nothing, the levels included.
 
 **Levels**
@@ -115,6 +140,11 @@ These cover every call that doesn't panic. Some rest on the checks in the next s
 - The usual is as the table above says, also after `without_uncertain`. It's never negative, and is 0 with no readings.
 - An oddness is finite and never negative. It's refused for a wrong size first, then for an entry that isn't finite, and then exactly when there's nothing to compare with. Any other refusal is `:too_large`. Its value, and that it's only too large on an overflow, are only tested.
 
+**Removing a sensor**
+- It's refused exactly when there's no such sensor, or else it's the only one, each with its own problem. A refusal changes nothing.
+- The dimension falls by 1, and no other call changes it. The count and the other sensors' levels stay exactly, and the total doesn't rise. How far the total falls is only tested.
+- If the rows number at most twice the new dimension, each keeps every other sensor's entry exactly, and the bound stays exactly. Otherwise those same rows go back in once each, by the step that `add` uses. That this loses only rounding is only tested.
+
 **Reading a saved sketch**
 - A sketch that's read keeps the limits above on its rows, its total, its bound and its levels, and has the kind and the levels that were saved.
 - Its rows hold at most 1.11 times its total energy, and if its bound or its count is 0, at least 0.89 times. That's proved for totals from 1e-50 to 1e50, and rows that hold up to 1e50. Adding up what the rows hold, and the much closer limits in NOTES.md, are only tested.
@@ -132,4 +162,5 @@ The streams in these tests have ties, repeats, large offsets and scales from 1e-
 - That the directions are orthonormal, have the right sign, and hold all that the sketch does, and that `energy_along` agrees with them, for up to 300 sensors.
 - The values of the residual and the share, and that an ordinary vector gets a share, for up to 600 sensors.
 - That the oddness of the readings that were fed in averages at most 1, up to rounding, for both kinds and up to 12 sensors.
-- That every sketch reads back as it was written.
+- That after a removal, the bound and the total are right for the readings without that sensor, for up to 200 sensors, and through further adds, merges and removals for up to 7. That includes a sensor that fell to 0 from a billion times its movement.
+- That every sketch reads back as it was written, after removals too.

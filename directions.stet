@@ -244,6 +244,9 @@ pub fn Sketch.remove_sensor(edit self, position: Int) fails Problem {
   claim if succeeds { @dimension == old @dimension - 1 } else { identical(self, old self) }
   claim @count == old @count and @total_energy <= old @total_energy
   claim if succeeds { is_all_but(position, @levels(), of: (old self).levels()) }
+  claim if succeeds and @is_centred and @count > 0 {
+    is_all_but(position, @mean.remainders, of: old @mean.remainders)
+  }
 
   // Each row goes back in once and in order, with every other sensor's entry as it was.
   spec whole_rows = old @rows
