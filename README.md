@@ -112,42 +112,47 @@ A vector takes about `dimension * row_budget + row_budget²` steps, on average. 
 ## What's proved
 These cover every call that doesn't panic. Some rest on the checks in the next section.
 
+A sketch holds what it has seen as *rows*. It's *full* when they number its budget or twice its dimension. To make room, it *rotates* them to their main directions, drops what it takes for rounding *noise*, and *shrinks* the rest by the same energy each.
+
+**The proofs stop at the rotation.** That it finds the right directions, keeps the energy along each, and reports its noise truly is only tested. So neither the inequality under "The bound" nor the advice on budgets is proved, and nothing proves that what's dropped as noise is only rounding.
+
 **Sizes and totals**
-- A sketch never holds more rows than its budget, its count or twice its dimension, and its budget and its kind never change. (`leading` works on a temporary copy of the rows.)
+- A sketch never holds more rows than its budget, its count or twice its dimension, and its budget and its kind never change. (`leading` and `remove_sensor` work on a temporary copy of the rows.)
 - The count starts at 0, and goes up by exactly 1 for each vector that's accepted, and by the other's count in a merge.
-- The total energy starts at 0, goes up by the energy of each vector's row, or in a merge by the other's total and the gap's row, falls only in a removal, and stays from 0 to 1e300. That a vector's energy is its squared length is only tested.
+- The total energy starts at 0, stays from 0 to 1e300, and falls only in a removal. `add` raises it by the new row's energy, and `merge` by the other's total plus that of any gap between their levels. That a row's energy is its squared length is only tested.
 - `add` and `merge` are refused exactly when the size is wrong, an entry isn't finite, the kinds differ, or the count, the total energy or a reading's own would be too large. A merge reports a wrong size first, and then mixed kinds. A call that's refused changes nothing, the levels included.
 
 **Levels**
 - They have the sketch's dimension, and are zeros if it's plain or empty. A centred sketch's first reading sets them, and adds no row and no energy. A basis has the levels that its sketch had.
-- A plain sketch's row for a vector is the vector. A centred one's is the gap from its levels, and a merge of two that have readings adds one row for the gap between theirs.
+- A plain sketch's row for a vector is the vector. A centred sketch adds one row for each later reading's gap from its levels, and a merge of two that have readings adds one for the gap between theirs.
 - While a sensor has only ever read one value, in merged sketches too, that's its level and every gap is exactly 0 there. That rotating the rows keeps that 0 is only tested.
-- That the levels come to the mean, and that each gap has the right length, is only tested.
+- For sensors that move, it's only tested that the levels come to the mean, and that each gap's row holds the right numbers.
 
 **The bound**
 - It starts at 0, is never negative or NaN, and never falls. After a merge it's at least the two bounds together.
-- While there's room, `add` and `merge` keep every row as it came, and add no error of their own.
-- A merge puts in each of the other's rows once, and then any gap, by the step that `add` uses. That a full sketch does nothing else to its rows between those steps is only tested.
-- To make room, a sketch rotates its rows and shrinks them. The bound then grows by the shrink's loss, and by the noise that the rotation says it dropped. The shrink gives up no row that's stronger than that loss, and multiplies each of the others by the factor that takes that loss from it. The factor's accuracy is proved for energies from 1e-50 to 1e50.
-- The proofs stop at the rotation. That it keeps the energy along every direction, and reports its noise truly, is only tested. So the inequality under "The bound" isn't proved.
+- While the rows all fit, `add` and `merge` keep every row as it came, and add no error of their own.
+- A merge puts in each of the other's rows once, and then any gap, making room as `add` does. That nothing else changes the rows of a sketch that fills up meanwhile is only tested.
+- Making room raises the bound by the energy that the shrink takes from each row, plus the noise that the rotation reports. The shrink drops no row that's stronger than that energy, and scales down the rows that it keeps. That the scale takes off just that energy, up to rounding, is proved for rows with energies from 1e-50 to 1e50.
 
 **Directions and scores**
-- `leading` returns as many directions as were asked for, or all that the rotation finds if that's fewer. They have the highest energies of those, strongest first, and each energy is above 0.
-- A basis's bound is the sketch's, plus the noise that the rotation says it dropped. A direction is marked uncertain exactly when its reported energy is under that, and `without_uncertain` removes just those.
+- `leading` returns as many directions as were asked for, or all that the rotation finds if that's fewer. They have the highest energies of those, strongest first, and each energy is above 0. Which way they point, and what `energy_along` returns, are only tested.
+- A basis's bound is the sketch's, plus the noise that the rotation reports. A direction is marked uncertain exactly when its reported energy is under that, and `without_uncertain` removes just those.
 - Each coordinate is the dot product of that direction with the vector less the levels. `coordinates` is refused exactly when the size is wrong, or an entry, that difference or a coordinate isn't finite.
 - A residual is finite, and has the vector's size.
 - A share is from 0 to 1, and never NaN. A vector at the levels has a share of 0, and with no directions any other share is 1.
 - The usual is as the table above says, also after `without_uncertain`. It's never negative, and is 0 with no readings.
-- An oddness is finite and never negative. It's refused for a wrong size first, then for an entry that isn't finite, and then exactly when there's nothing to compare with. Any other refusal is `:too_large`. Its value, and that it's only too large on an overflow, are only tested.
+- An oddness is finite and never negative. It's refused for a wrong size first, then for an entry that isn't finite, and then exactly when there's nothing to compare with. Any other refusal is `:too_large`.
+- Beyond that, the values of a residual, a share and an oddness are only tested. So is that they're refused as too large only on an overflow.
 
 **Removing a sensor**
 - It's refused exactly when there's no such sensor, or else it's the only one, each with its own problem. A refusal changes nothing.
-- The dimension falls by 1, and no other call changes it. The count and the other sensors' levels stay exactly, and the total doesn't rise. How far the total falls is only tested.
-- If the rows number at most twice the new dimension, each keeps every other sensor's entry exactly, and the bound stays exactly. Otherwise those same rows go back in once each, by the step that `add` uses. That this loses only rounding is only tested.
+- The dimension falls by 1, and no other call changes it. The count and the other sensors' levels stay exactly, and the total doesn't rise. That the new total is right is only tested, and `usual()` and oddness depend on it.
+- If the rows number at most twice the new dimension, the bound and all that the rows hold for the other sensors stay exactly. Otherwise the shortened rows go back in once each, making room as `add` does. That this loses only rounding is only tested.
 
 **Reading a saved sketch**
 - A sketch that's read keeps the limits above on its rows, its total, its bound and its levels, and has the kind and the levels that were saved.
-- Its rows hold at most 1.11 times its total energy, and if its bound or its count is 0, at least 0.89 times. That's proved for totals from 1e-50 to 1e50, and rows that hold up to 1e50. Adding up what the rows hold, and the much closer limits in NOTES.md, are only tested.
+- It's refused if its rows hold over 11% more energy than its total, or over 11% less when its bound or its count is 0. That's proved for totals from 1e-50 to 1e50, and rows that hold up to 1e50. Adding up what the rows hold, and the much closer limits in NOTES.md, are only tested.
+- That a sketch which the package saved is never refused is only tested.
 
 ## What's checked on every call
 A check that fails is a panic. No input is known to cause one.
