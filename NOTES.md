@@ -1,7 +1,7 @@
 # Notes
 
 ## Open questions about the spec
-- You accepted that older builds refuse the bytes of builds with centred sketches. Is that acceptable once more? Removal adds a saved field, `lost_energy`, to keep rules 9, 11 and 12, so the last build refuses today's bytes even if no sensor was removed. I took it that it is.
+None.
 
 ## Rules that must always hold
 1. My sketch never holds more rows than its budget, even partway through a merge.
@@ -17,6 +17,7 @@
 11. A sensor that never moves adds exactly no energy to a centred sketch. With levels up to a billion times the typical movement, and up to 100,000 readings, rounding stays under a millionth of the total energy.
 12. Up to rounding, the oddness of the readings that I fed in averages at most 1.
 13. Up to rounding, removing a sensor doesn't change the sketch's energy along any direction among the other sensors. The rules above then hold of my readings without that sensor.
+14. Every blame and coverage is from 0 to 1.
 
 ## Other rules
 - A vector of zeros is accepted and counted.
