@@ -40,6 +40,21 @@ test "there's nothing to compare with until over 1e-12 of the energy is unexplai
   expect leading_of(scale, scale * 1.01e-6).oddness([0.0, scale * 1.01e-6]).is_near(2.0, 1e-3)
 }
 
+test "two directions for two sensors have nothing to compare with, though energy was lost" {
+  var sketch = Sketch.centred(3, 4)
+  for reading in [[10.0, 0.0, 0.0], [0.0, 10.0, 0.0], [0.0, 0.0, 1.0]] {
+    sketch.add(reading)
+    sketch.add(reading.map(x => -x))
+  }
+
+  sketch.remove_sensor(2)
+  basis = sketch.leading(2)
+  expect basis.usual().is_near(0.4, 1e-13)
+  expect basis.oddness([1e6, -1e6]) fails :nothing_to_compare
+  expect basis.oddness([1.0, 2.0, 3.0]) fails :wrong_size(Mismatch { expected: 2, found: 3 })
+  expect basis.oddness([1.0, F64.nan()]) fails :not_finite(1)
+}
+
 test "a bad reading is reported first, even with nothing to compare with" {
   basis = each(leading_of(3.0, 1.0), leading_of(3.0, 0.0), Sketch.new(2, 2).leading(1))
   expect basis.oddness([F64.nan()]) fails :wrong_size(Mismatch { expected: 2, found: 1 })
