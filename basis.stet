@@ -139,8 +139,12 @@ pub fn Basis.oddness(self, vector: [F64]) -> F64 fails Problem {
   claim if succeeds { result >= 0.0 and result.is_finite() }
   claim if vector.size != @dimension { fails :wrong_size(_) }
   claim if vector.size == @dimension and not is_finite(vector) { fails :not_finite(_) }
+
+  // Directions that span every sensor explain any reading, however broken.
+  spec is_blind = @directions.size >= @dimension
+  claim if is_blind { fails }
   claim if @fits(vector) {
-    if @count == 0 or @usual() <= 1e-12 * (@total_energy / F64(@count)) {
+    if is_blind or @count == 0 or @usual() <= 1e-12 * (@total_energy / F64(@count)) {
       fails :nothing_to_compare
     } else {
       succeeds or fails :too_large
