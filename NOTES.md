@@ -18,6 +18,7 @@ None.
 12. Up to rounding, the oddness of the readings that I fed in averages at most 1.
 13. Up to rounding, removing a sensor doesn't change the sketch's energy along any direction among the other sensors. The rules above then hold of my readings without that sensor.
 14. Every blame and coverage is from 0 to 1.
+15. A basis with as many directions as sensors never gives an oddness.
 
 ## Other rules
 - A vector of zeros is accepted and counted.

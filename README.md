@@ -103,7 +103,7 @@ A direction that's weaker than `error_bound` is marked uncertain, since the sket
 | `usual()` | Returns the sketch's total energy, less these directions' energies, divided by its count. |
 | `oddness(vector)` | Returns the residual's squared length divided by the usual. |
 
-A call fails with a `Problem` for a vector of the wrong size, a NaN or an infinity, a direction of zeros, or numbers that would overflow, which includes a total energy or one reading's squared length over 1e300. A merge of a plain and a centred sketch fails with `:mixed_kinds`. `remove_sensor` fails with `:no_such_sensor` for a position that's negative or past the last, and otherwise with `:only_sensor` if there's no other. `oddness` fails with `:nothing_to_compare` if there were no readings, or the usual is at most 1e-12 of the total energy per reading.
+A call fails with a `Problem` for a vector of the wrong size, a NaN or an infinity, a direction of zeros, or numbers that would overflow, which includes a total energy or one reading's squared length over 1e300. A merge of a plain and a centred sketch fails with `:mixed_kinds`. `remove_sensor` fails with `:no_such_sensor` for a position that's negative or past the last, and otherwise with `:only_sensor` if there's no other. `oddness` fails with `:nothing_to_compare` if there were no readings, the basis has as many directions as sensors, or the usual is at most 1e-12 of the total energy per reading.
 
 To save or send a sketch, use `bytes.encode` or `json.encode`. One that was saved before there were centred sketches reads as plain. Update the programs that read sketches before those that write them: one from before sensors could be removed refuses today's bytes, and may refuse the JSON of a sketch that has had one removed. One from before centred sketches also takes a centred sketch's JSON for a plain one.
 

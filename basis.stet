@@ -152,6 +152,7 @@ pub fn Basis.oddness(self, vector: [F64]) -> F64 fails Problem {
   }
 
   check_vector(vector, @dimension)
+  if @directions.size >= @dimension { fail :nothing_to_compare }
   usual = @usual()
   if @count == 0 or usual <= least_unexplained_share * (@total_energy / F64(@count)) {
     fail :nothing_to_compare

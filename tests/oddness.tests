@@ -82,7 +82,8 @@ fn expect_average_oddness(basis: Basis, sketch: Sketch, vectors: [List<F64>]) {
   explained = basis.directions.sum(direction => direction.energy)
   rounding = 1e-13 * sketch.total_energy + F64.smallest_normal()
   expect unexplained >= 0.0 and unexplained.is_near(sketch.total_energy - explained, rounding)
-  if basis.usual() <= 1e-12 * (sketch.total_energy / count) {
+  is_blind = basis.directions.size == basis.dimension
+  if is_blind or basis.usual() <= 1e-12 * (sketch.total_energy / count) {
     expect basis.oddness(vectors[0]) fails :nothing_to_compare
     return
   }
