@@ -1,5 +1,8 @@
 // The usual has to be right even when it's a tiny part of a long stream's energy.
 import directions { Sketch }
+import json
+import random
+import ./streams { merged, stream_with_energies }
 
 fn repeated(readings: [List<F64>], count: Int) -> Sketch {
   var sketch = Sketch.new(readings[0].size, 2 * readings[0].size)
@@ -30,4 +33,25 @@ test "directions that explain everything have nothing to compare with, however l
 
   basis = repeated(readings, each(10_000, 100_000, 1_000_000)).leading(2)
   expect basis.oddness([0.0, 293.0, 0.0]) fails :nothing_to_compare
+}
+
+test "the usual is right to a thousandth, however little is unexplained" (seed: u32) {
+  var rng = random.new(seed)
+  (dimension, decay, is_centred) = (rng.between(2, 6), 1e-16.pow(rng.float()), each(false, true))
+
+  // The first wave is level, so a centred sketch doesn't count it.
+  energies = [1.0] + List.filled_by(dimension - 1, k => decay.powi(k))
+  counted = energies[Int(is_centred)..]
+  var readings = stream_with_energies(energies, dimension, 1000)
+  rng.shuffle(edit readings)
+  saved = json.encode(merged(readings, dimension, 2 * dimension, edit rng, is_centred))
+  sketch = json.decode<Sketch>(saved)
+
+  for limit in 0..=counted.size {
+    unexplained = counted[limit..].sum()
+    allowed = 1e-3 * max(unexplained, 1e-12 * counted.sum())
+    basis = sketch.leading(limit)
+    expect (1000.0 * basis.usual()).is_near(unexplained, allowed)
+    expect (1000.0 * basis.without_uncertain().usual()).is_near(unexplained, allowed)
+  }
 }
