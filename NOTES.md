@@ -19,6 +19,7 @@ None.
 13. Up to rounding, removing a sensor doesn't change the sketch's energy along any direction among the other sensors. The rules above then hold of my readings without that sensor.
 14. Every blame and coverage is from 0 to 1.
 15. A basis with as many directions as sensors never gives an oddness.
+16. With a budget of twice the dimension, and up to ten million readings, the usual is right to a thousandth of itself or of the limit for having nothing to compare with, whichever is larger. That goes for merged and saved sketches too.
 
 ## Other rules
 - A vector of zeros is accepted and counted.

@@ -77,6 +77,7 @@ A direction that's weaker than `error_bound` is marked uncertain, since the sket
 - **Choosing a budget.** Half of it holds the main directions and the rest takes new vectors. For any k up to half the budget, the bound is at most the energy outside the best k directions, divided by `row_budget / 2 + 1 - k`. Four times the directions that you want is a good start. After a merge, the smallest budget is the one that counts. After a removal, the energy outside those directions still includes the removed sensor's.
 - **Sensors that depend exactly on others,** such as a total beside its parts, can leave a direction that's only rounding, and yet is above a bound that's near 0. Leave such a sensor out, or ask for no more directions than the readings can have.
 - **Rounding** isn't part of the bound, and grows with the stream and the dimension. In tests of up to five million vectors or a million sensors it stays under `(1e-13 + 1e-15 * count + 1e-17 * dimension) * total_energy`. The worst cases are one strong vector followed by the same faint one over and over, and sensors that all read the same. A centred sketch stays under that too, of its centred total, in tests of 100,000 readings whose levels are a billion times their movement. A basis takes off the levels as rounded to an F64, so oddness means little for movement in a reading's last digit or two.
+- **The usual** doesn't drift with the total. With a budget of twice the dimension, and up to ten million readings, it's right to a thousandth of itself or of the limit for `:nothing_to_compare`, whichever is larger.
 
 ## Calls
 | On a `Sketch` | What it does |
@@ -100,7 +101,7 @@ A direction that's weaker than `error_bound` is marked uncertain, since the sket
 | `coordinates(vector)` | Returns how far the vector reaches along each direction. |
 | `unexplained_share(vector)` | Scores the share of its energy that the directions don't explain, from 0 to 1. |
 | `residual(vector)` | Returns the unexplained part itself, sensor by sensor. |
-| `usual()` | Returns the sketch's total energy, less these directions' energies, divided by its count. |
+| `usual()` | Returns the part of the sketch's total energy that these directions don't hold, divided by its count. |
 | `oddness(vector)` | Returns the residual's squared length divided by the usual. |
 
 A call fails with a `Problem` for a vector of the wrong size, a NaN or an infinity, a direction of zeros, or numbers that would overflow, which includes a total energy or one reading's squared length over 1e300. A merge of a plain and a centred sketch fails with `:mixed_kinds`. `remove_sensor` fails with `:no_such_sensor` for a position that's negative or past the last, and otherwise with `:only_sensor` if there's no other. `oddness` fails with `:nothing_to_compare` if there were no readings, the basis has as many directions as sensors, or the usual is at most 1e-12 of the total energy per reading.
@@ -140,7 +141,7 @@ A sketch holds what it has seen as *rows*. It's *full* when they number its budg
 - Each coordinate is the dot product of that direction with the vector less the levels. `coordinates` is refused exactly when the size is wrong, or an entry, that difference or a coordinate isn't finite.
 - A residual is finite, and has the vector's size.
 - A share is from 0 to 1, and never NaN. A vector at the levels has a share of 0, and with no directions any other share is 1.
-- The usual is as the table above says, also after `without_uncertain`. It's never negative, and is 0 with no readings.
+- The usual is the energy that the sketch had lost, plus that of every direction that's left out, divided by the count, also after `without_uncertain`. It's never negative, and is 0 with no readings. That it comes to the total less the directions' energies is only tested.
 - An oddness is finite and never negative. It's refused for a wrong size first, then for an entry that isn't finite, and then exactly when there's nothing to compare with. Any other refusal is `:too_large`.
 - Beyond that, the values of a residual, a share and an oddness are only tested. So is that they're refused as too large only on an overflow.
 
@@ -167,5 +168,6 @@ The streams in these tests have ties, repeats, large offsets and scales from 1e-
 - That the directions are orthonormal, have the right sign, and hold all that the sketch does, and that `energy_along` agrees with them, for up to 300 sensors.
 - The values of the residual and the share, and that an ordinary vector gets a share, for up to 600 sensors.
 - That the oddness of the readings that were fed in averages at most 1, up to rounding, for both kinds and up to 12 sensors.
+- That the usual is right to a thousandth, through merges and saves, for up to 6 sensors, and on ten million readings of 3.
 - That after a removal, the bound and the total are right for the readings without that sensor, for up to 200 sensors, and through further adds, merges and removals for up to 7. That includes a sensor that fell to 0 from a billion times its movement.
 - That every sketch reads back as it was written, after removals too.

@@ -31,9 +31,14 @@ pub type Basis {
   count: Int,
   total_energy: F64,
 
+  // The part of the total that the directions don't hold. It's added up apart from both, since on a
+  // long stream their rounding can be larger than their difference.
+  unexplained_energy: F64,
+
   // The sketch's levels. It's empty if the sketch was plain, or had no readings.
   mean: List<F64>,
 }
+  claim @unexplained_energy >= 0.0
   claim @mean.is_empty() or @mean.size == @dimension
   claim every direction in @directions { direction.vector.size == @dimension }
   claim every direction in @directions {
@@ -51,16 +56,18 @@ pub fn of_rows(
   error_bound: F64,
   count: Int,
   total_energy: F64,
+  unexplained_energy: F64,
   take mean: List<F64>,
 ) -> Basis {
   require rows.all(row => row.values.size == dimension), mean.is_empty() or mean.size == dimension
   proved require is_strongest_first(rows), rows.all(row => row.energy > 0.0)
+  proved require unexplained_energy >= 0.0
 
   directions = rows.map(row => {
     Direction { vector: axis_of(row), energy: row.energy, is_uncertain: row.energy < error_bound }
   })
 
-  Basis { dimension, directions, error_bound, count, total_energy, mean }
+  Basis { dimension, directions, error_bound, count, total_energy, unexplained_energy, mean }
 }
 
 // Returns the levels that the sketch had when the basis was made.
@@ -70,9 +77,27 @@ pub fn Basis.levels(self) -> List<F64> {
 
 pub fn Basis.without_uncertain(self) -> Basis {
   claim identical(result.directions, @directions.filter(each => not (each.energy < @error_bound)))
-  claim identical(result, Basis { ..self, directions: result.directions })
+  claim result.unexplained_energy
+    == @unexplained_energy + energy_in(@directions.filter(each => each.is_uncertain))
 
-  Basis { ..self, directions: @directions.filter(direction => not direction.is_uncertain) }
+  claim identical(result, Basis {
+    ..self,
+    directions: result.directions,
+    unexplained_energy: result.unexplained_energy,
+  })
+
+  uncertain = @directions.filter(direction => direction.is_uncertain)
+  Basis {
+    ..self,
+    directions: @directions.filter(direction => not direction.is_uncertain),
+    unexplained_energy: @unexplained_energy + energy_in(uncertain),
+  }
+}
+
+fn energy_in(directions: [Direction]) -> F64 {
+  claim if directions.all(direction => direction.energy > 0.0) { result >= 0.0 }
+
+  directions.sum(direction => direction.energy)
 }
 
 // Returns how far the vector reaches along each direction.
@@ -122,15 +147,11 @@ pub fn Basis.unexplained_share(self, vector: [F64]) -> F64 fails Problem {
 
 // Returns the energy that these directions leave unexplained, for each of the sketch's readings.
 pub fn Basis.usual(self) -> F64 {
-  spec left = @total_energy - @directions.sum(direction => direction.energy)
   claim result >= 0.0
-  claim if @count == 0 or left <= 0.0 { result == 0.0 }
-  claim if @count > 0 and left > 0.0 { result == left / F64(@count) }
+  claim if @count == 0 { result == 0.0 }
+  claim if @count > 0 { result == @unexplained_energy / F64(@count) }
 
-  unexplained = @total_energy - @directions.sum(direction => direction.energy)
-
-  // When the directions hold everything, rounding can make them hold more than the total.
-  if @count > 0 and unexplained > 0.0 { unexplained / F64(@count) } else { 0.0 }
+  if @count > 0 { @unexplained_energy / F64(@count) } else { 0.0 }
 }
 
 // Returns the reading's unexplained energy as a multiple of the usual. A healthy reading scores
@@ -210,6 +231,8 @@ spec fn Basis.movement_of(self, vector: [F64]) -> [F64] {
 pub spec fn Basis.has_totals(self, count: Int, total_energy: F64) -> Bool {
   @count == count and @total_energy == total_energy
 }
+
+pub spec fn Basis.leaves_unexplained(self, energy: F64) -> Bool { @unexplained_energy == energy }
 
 spec fn Basis.fits(self, vector: [F64]) -> Bool { vector.size == @dimension and is_finite(vector) }
 

@@ -304,9 +304,16 @@ pub fn Sketch.leading(self, limit: Size) -> Basis {
   claim every i, direction in result.directions { direction.energy == principal[i].energy }
   claim if limit > 0 and @rows.any(row => row.energy >= 1e-270) { not result.directions.is_empty() }
 
+  // All else is unexplained: what the sketch had lost, that noise, and the weaker rows.
+  claim result.leaves_unexplained(
+    @lost_energy + @principal_rows().1 + held_energy(principal[result.directions.size..])
+  )
+
   (rows, noise) = @principal_rows()
   strongest = rows.first_items(limit)
-  basis.of_rows(strongest, @dimension, @error_bound + noise, @count, @total_energy, @mean.values)
+  bound = @error_bound + noise
+  unexplained = @lost_energy + noise + held_energy(rows[strongest.size..])
+  basis.of_rows(strongest, @dimension, bound, @count, @total_energy, unexplained, @mean.values)
 }
 
 // Returns the sketch's energy along a direction, which may have any length but zero. It isn't a
