@@ -49,6 +49,22 @@ test "a direction is uncertain if a stronger one came in vectors too faint to ke
   expect basis.error_bound.is_near(2.43e-290, 1e-304)
 }
 
+test "rounding makes up no direction, whatever each sensor's level and scale" (seed: u32) {
+  var rng = random.new(seed)
+  (dimension, is_centred) = (rng.between(4, 20), each(false, true))
+  spread = each(1.0, 1e-4, 1e-8)
+
+  // The first three sensors are loud, so that every pattern is.
+  scales = List.filled_by(dimension, i => if i < 3 { 1.0 } else { spread.pow(rng.float()) })
+  levels = List.filled_by(dimension, i => if i == 3 { 20.0 } else { 293.15 * F64(rng.below(2)) })
+  readings = stream(:exactly_flat, dimension, 100, edit rng)
+    .map(signal => List.filled_by(dimension, i => levels[i] + scales[i] * signal[i]))
+
+  // A plain sketch has one more direction, for the levels.
+  sketch = merged(readings, dimension, rng.between(8, 20), edit rng, is_centred)
+  expect sketch.leading(dimension).directions.size == if is_centred { 3 } else { 4 }
+}
+
 // Judges a basis of all the directions by its own bound, as a user who kept only that would.
 fn expect_bound_covers_losses(basis: Basis, exact: Exact) {
   kept = covariance_of_basis(basis)

@@ -1,7 +1,13 @@
 // Sensors that report a huge error value for a while, and are then removed.
 import bytes
-import directions { Sketch }
+import directions { RowBudget, Sketch }
 import json
+import random
+import ./exact {
+  Exact, covariance_of, expect_covariance_within, expect_small_bound, expect_small_bound_for,
+  expect_within_bound,
+}
+import ./streams { Shape, any_shape, merged, stream, stream_with_energies }
 
 // What many instruments report for an open thermocouple.
 const overload = 9.9e37
@@ -44,4 +50,104 @@ test "two sensors that overload together leave no trace in a plain sketch" {
   [only] = sketch.leading(6).directions else panic("it should have one direction")
   expect only.vector[0].is_near(0.6, 1e-14) and only.vector[1].is_near(0.8, 1e-14)
   expect only.energy.is_near(300.0, 1e-11) and not only.is_uncertain
+}
+
+type Fault = once | stuck | flickering | wandering
+
+// Gives the readings one more sensor, which overloads.
+fn insert_overloaded(edit readings: [List<F64>], position: Int, edit rng: random.Rng) {
+  // Sensors often share a value and a start, and then their huge parts cancel each other.
+  huge = [overload, -3.0 * overload, 1e148.pow(rng.float())][rng.below(3)]
+  start = [readings.size / 2, rng.below(readings.size)][rng.below(2)]
+  fault = Fault.all[rng.below(Fault.all.size)]
+  for n, edit reading in readings {
+    reading.insert(position, match fault {
+      :once if n == start => huge
+      :stuck if n >= start => huge
+      :flickering if n % 3 == 0 => huge
+      :wandering if n >= start => huge * rng.normal()
+      else => 293.0 + rng.normal()
+    })
+  }
+}
+
+// Sketches the healthy readings beside some sensors that overload, and then removes those. The
+// budget has two more rows for each.
+fn after_overloads(
+  healthy: [List<F64>],
+  overloads: Int,
+  budget: RowBudget,
+  edit rng: random.Rng,
+) -> Sketch {
+  var readings = copy healthy, positions = List<Int>()
+  for _ in 0..overloads {
+    position = rng.between(0, readings[0].size)
+    insert_overloaded(edit readings, position, edit rng)
+    positions.push(position)
+  }
+
+  is_centred = rng.below(2) == 0
+  var sketch = merged(readings, readings[0].size, budget + 2 * overloads, edit rng, is_centred)
+  for position in reverse positions {
+    sketch = read_back(sketch)
+    sketch.remove_sensor(position)
+  }
+
+  read_back(sketch)
+}
+
+fn exact_for(sketch: Sketch, healthy: [List<F64>]) -> Exact {
+  size = sketch.dimension
+  if sketch.is_centred { Exact.about_mean(healthy, size) } else { Exact.of(healthy, size) }
+}
+
+test "with budget to spare, overloads cost the other sensors only their own rounding" (seed: u32) {
+  var rng = random.new(seed)
+  dimension = rng.between(1, 6)
+  healthy = stream(each(Shape.all), dimension, rng.between(2, 40), edit rng)
+  sketch = after_overloads(healthy, rng.between(1, 4), 2 * dimension, edit rng)
+  exact = exact_for(sketch, healthy)
+  expect_within_bound(sketch, exact)
+  expect_small_bound(sketch, exact, 2 * dimension)
+}
+
+// At most the bound was lost along each sensor that's gone, and that stays in the total.
+fn expect_sound(sketch: Sketch, exact: Exact, overloads: Int) {
+  expect_covariance_within(covariance_of(sketch), exact, (1.0 + 1e-10) * sketch.error_bound)
+  excess = sketch.total_energy - exact.total_energy()
+  expect -exact.rounding() <= excess <= F64(overloads) * sketch.error_bound + exact.rounding()
+}
+
+test "each overloaded sensor costs at most two rows of the budget" (seed: u32) {
+  var rng = random.new(seed)
+  (dimension, budget, overloads) = (rng.between(2, 12), rng.between(2, 12), rng.between(1, 4))
+  decay = rng.float()
+  energies = List.filled_by(dimension, k => decay.powi(k))
+  var healthy = stream_with_energies(energies, dimension, 100)
+  rng.shuffle(edit healthy)
+
+  sketch = after_overloads(healthy, overloads, budget, edit rng)
+  exact = exact_for(sketch, healthy)
+  expect_sound(sketch, exact, overloads)
+
+  // The first wave is level, so a centred sketch doesn't count it.
+  expect_small_bound_for(energies[Int(sketch.is_centred)..], sketch, exact, budget)
+}
+
+test "overloads cost no more than that among hundreds of sensors" (seed: u32) {
+  var rng = random.new(seed)
+  (dimension, budget, overloads) = (rng.between(100, 200), rng.between(2, 12), rng.between(1, 3))
+  healthy = stream(any_shape(edit rng), dimension, 80, edit rng)
+  sketch = after_overloads(healthy, overloads, budget, edit rng)
+  exact = exact_for(sketch, healthy)
+  expect_sound(sketch, exact, overloads)
+  expect_small_bound(sketch, exact, budget)
+}
+
+test "overloads leave the other sensors just the directions that they move in" (seed: u32) {
+  var rng = random.new(seed)
+  healthy = stream(:exactly_flat, rng.between(4, 10), 60, edit rng)
+  sketch = after_overloads(healthy, rng.between(1, 4), rng.between(6, 20), edit rng)
+  found = sketch.leading(sketch.dimension).directions
+  expect found.map(direction => direction.is_uncertain) == [false, false, false]
 }
