@@ -20,6 +20,7 @@ None.
 14. Every blame and coverage is from 0 to 1.
 15. A basis with as many directions as sensors never gives an oddness.
 16. With a budget of twice the dimension, and up to ten million readings, the usual is right to a thousandth of itself or of the limit for having nothing to compare with, whichever is larger. That goes for merged and saved sketches too.
+17. With budget to spare, the size of a removed sensor's readings doesn't spoil the answers for the others. Once the sensors that overloaded are removed, rounding is under a millionth of the others' energy, and the advice on budgets holds for the others alone, as if the budget were two rows smaller for each. That needs two rows to be left.
 
 ## Other rules
 - A vector of zeros is accepted and counted.
@@ -29,7 +30,9 @@ None.
 - A basis takes off the levels exactly as it reports them, which is rounded to the nearest F64.
 - The bound has no floor for rounding, and a saved sketch has no checksum. The owner decided both.
 - A sketch uses at most twice its dimension in rows, whatever its budget, since that already loses nothing.
-- A direction that's 1e12 times shorter than the vectors that it's mixed into, or has an energy under 1e-290, is treated as rounding noise. Its energy goes into the sketch's bound when it's dropped to make room, and into the basis's bound when `leading` leaves it out.
+- A row with an energy under 1e-290 is too faint to keep. Its energy goes into the sketch's bound when it's dropped to make room, and into the basis's bound when `leading` leaves it out.
+- A row is dropped as rounding, and goes into no bound, if it's 1e12 times shorter than the rows that it's mixed from and holds at most 1e-24 of each sensor's energy in the sketch.
+- `leading` also leaves out a direction that's 1e12 times shorter than both the strongest one and the readings of the sensors that take part in it, levels included. Its energy goes into the basis's bound, and the sketch keeps it.
 - A negative position is refused like one past the last sensor.
 - A removal never raises the total energy, even by rounding. What's left is what the rows still hold plus all that the sketch had lost, and is accurate even if the sensor dwarfed the others.
 - A merge can't tell whether two sketches saw the same vectors, so those are counted twice.

@@ -65,7 +65,8 @@ if fresh.residual(reading).find_max_by(x => x.abs()) is some(position) {
 - **Make a new basis, and pick the alarm level again.** An earlier basis answers as before, for readings of the old size.
 - The kind, the budget, the count and the other sensors' levels stay. Up to rounding, so do the bound and the energy along any direction among the other sensors.
 - The total energy falls by the sketch's energy along the sensor. What the sketch had already lost of that sensor's energy, which is at most the bound, stays in the total, and so in `usual()`.
-- It's fine if the dead sensor's readings were fed in for a while, though they may have raised the bound. But if an older build saved the sketch after that, the rounding of its total then stays in the new total. That shows if the sensor had over about 1e9 times the others' energy.
+- **Allow two spare rows for each sensor that may die or overload.** It's fine if its readings were fed in for a while, even an overload value such as 9.9e37, but it may cost one direction. Once all such sensors are removed, rounding is under a millionth of the others' energy, and the advice on budgets holds for the others alone, as if the budget were two rows smaller for each. **If that leaves under two rows,** the bound still holds, but it and the total may stay huge, and hide every fault.
+- If a build from before sensors could be removed saved the sketch after such readings, the rounding of its total then stays in the new total. That shows if the sensor had over about 1e9 times the others' energy. Nor can a removal bring back what any older build lost to an overload.
 
 ## The bound
 The *energy* along a direction is the sum of the squares of the vectors' coordinates along it. Up to rounding, along every direction:
@@ -74,7 +75,7 @@ The *energy* along a direction is the sum of the squares of the vectors' coordin
 
 A direction that's weaker than `error_bound` is marked uncertain, since the sketch may have lost a stronger one. That's the basis's `error_bound`, which is the sketch's plus any rounding noise that `leading` left out.
 
-- **Choosing a budget.** Half of it holds the main directions and the rest takes new vectors. For any k up to half the budget, the bound is at most the energy outside the best k directions, divided by `row_budget / 2 + 1 - k`. Four times the directions that you want is a good start. After a merge, the smallest budget is the one that counts. After a removal, the energy outside those directions still includes the removed sensor's.
+- **Choosing a budget.** Half of it holds the main directions and the rest takes new vectors. For any k up to half the budget, the bound is at most the energy outside the best k directions, divided by `row_budget / 2 + 1 - k`. Four times the directions that you want is a good start. After a merge, the smallest budget is the one that counts. After a removal, the energy outside those directions still includes the removed sensor's, unless you count the budget as two rows smaller.
 - **Sensors that depend exactly on others,** such as a total beside its parts, can leave a direction that's only rounding, and yet is above a bound that's near 0. Leave such a sensor out, or ask for no more directions than the readings can have.
 - **Rounding** isn't part of the bound, and grows with the stream and the dimension. In tests of up to five million vectors or a million sensors it stays under `(1e-13 + 1e-15 * count + 1e-17 * dimension) * total_energy`. The worst cases are one strong vector followed by the same faint one over and over, and sensors that all read the same. A centred sketch stays under that too, of its centred total, in tests of 100,000 readings whose levels are a billion times their movement. A basis takes off the levels as rounded to an F64, so oddness means little for movement in a reading's last digit or two.
 - **The usual** doesn't drift with the total. With a budget of twice the dimension, and up to ten million readings, it's right to a thousandth of itself or of the limit for `:nothing_to_compare`, whichever is larger.
@@ -108,14 +109,14 @@ A call fails with a `Problem` for a vector of the wrong size, a NaN or an infini
 
 To save or send a sketch, use `bytes.encode` or `json.encode`. One that was saved before there were centred sketches reads as plain. Update the programs that read sketches before those that write them: one from before sensors could be removed refuses today's bytes, and may refuse the JSON of a sketch that has had one removed. One from before centred sketches also takes a centred sketch's JSON for a plain one.
 
-A vector takes about `dimension * row_budget + row_budget²` steps, on average. On one core of a server, bench/main.stet adds a vector of 500 numbers in about 15 µs with 32 rows and 240 µs with 128, and scores one in 2 µs. At those sizes, a centred sketch takes up to a fifth longer.
+A vector takes about `dimension * row_budget + row_budget²` steps, on average. On one core of a server, bench/main.stet adds a vector of 500 numbers in about 15 µs with 32 rows and 240 µs with 128, and scores one in 2 µs. At those sizes, a centred sketch takes up to a fifth longer. A sensor that has read 9.9e37 can make adding three or four times as slow until it's removed.
 
 ## What's proved
 These cover every call that doesn't panic. Some rest on the checks in the next section.
 
-A sketch holds what it has seen as *rows*. It's *full* when they number its budget or twice its dimension. To make room, it *rotates* them to their main directions, drops what it takes for rounding *noise*, and *shrinks* the rest by the same energy each.
+A sketch holds what it has seen as *rows*. It's *full* when they number its budget or twice its dimension. To make room, it *rotates* them to their main directions, drops those that it takes for rounding or that are too *faint* (under 1e-290), and *shrinks* the rest by the same energy each.
 
-**The proofs stop at the rotation.** That it finds the right directions, keeps the energy along each, and reports its noise truly is only tested. So neither the inequality under "The bound" nor the advice on budgets is proved, and nothing proves that what's dropped as noise is only rounding.
+**The proofs stop at the rotation.** That it finds the right directions, keeps the energy along each, and reports the faint rows truly is only tested. So the inequality under "The bound", the advice on budgets and the promise about overloads aren't proved, and nothing proves that what's dropped as rounding is only that.
 
 **Sizes and totals**
 - A sketch never holds more rows than its budget, its count or twice its dimension, and its budget and its kind never change. (`leading` and `remove_sensor` work on a temporary copy of the rows.)
@@ -133,11 +134,11 @@ A sketch holds what it has seen as *rows*. It's *full* when they number its budg
 - It starts at 0, is never negative or NaN, and never falls. After a merge it's at least the two bounds together.
 - While the rows all fit, `add` and `merge` keep every row as it came, and add no error of their own.
 - A merge puts in each of the other's rows once, and then any gap, making room as `add` does. That nothing else changes the rows of a sketch that fills up meanwhile is only tested.
-- Making room raises the bound by the energy that the shrink takes from each row, plus the noise that the rotation reports. The shrink drops no row that's stronger than that energy, and scales down the rows that it keeps. That the scale takes off just that energy, up to rounding, is proved for rows with energies from 1e-50 to 1e50.
+- Making room raises the bound by the energy that the shrink takes from each row, plus that of the faint rows that the rotation reports. The shrink drops no row that's stronger than that energy, and scales down the rows that it keeps. That the scale takes off just that energy, up to rounding, is proved for rows with energies from 1e-50 to 1e50.
 
 **Directions and scores**
-- `leading` returns as many directions as were asked for, or all that the rotation finds if that's fewer. They have the highest energies of those, strongest first, and each energy is above 0. Which way they point, and what `energy_along` returns, are only tested.
-- A basis's bound is the sketch's, plus the noise that the rotation reports. A direction is marked uncertain exactly when its reported energy is under that, and `without_uncertain` removes just those.
+- `leading` returns as many directions as were asked for, or all that it finds if that's fewer. Of the rotation's, it leaves none out as *noise* unless it's 1e12 times shorter than the strongest. They have the highest energies of those, strongest first, and each energy is above 0. Which way they point, and what `energy_along` returns, are only tested.
+- A basis's bound is the sketch's, plus the energy of that noise and of the faint rows that the rotation reports. A direction is marked uncertain exactly when its reported energy is under that, and `without_uncertain` removes just those.
 - Each coordinate is the dot product of that direction with the vector less the levels. `coordinates` is refused exactly when the size is wrong, or an entry, that difference or a coordinate isn't finite.
 - A residual is finite, and has the vector's size.
 - A share is from 0 to 1, and never NaN. A vector at the levels has a share of 0, and with no directions any other share is 1.
@@ -170,4 +171,6 @@ The streams in these tests have ties, repeats, large offsets and scales from 1e-
 - That the oddness of the readings that were fed in averages at most 1, up to rounding, for both kinds and up to 12 sensors.
 - That the usual is right to a thousandth, through merges and saves, for up to 6 sensors, and on ten million readings of 3.
 - That after a removal, the bound and the total are right for the readings without that sensor, for up to 200 sensors, and through further adds, merges and removals for up to 7. That includes a sensor that fell to 0 from a billion times its movement.
+- That overloads of up to 1e148, in up to four sensors, cost up to 200 others no more than is promised, through merges and saves.
+- That rounding makes up no direction among up to 20 sensors with levels up to 300, whose movements differ by up to 1e8.
 - That every sketch reads back as it was written, after removals too.

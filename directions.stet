@@ -15,7 +15,9 @@ import json { Json }
 import math
 import ./basis
 import ./numeric/mean { Mean }
-import ./numeric/rotation { Row, held_energy, is_strongest_first, rotate_to_principal }
+import ./numeric/rotation {
+  Row, held_energy, is_strongest_first, rotate_to_principal, split_off_noise,
+}
 import ./numeric/vectors { energy_of, unit, without_entry }
 import ./problem { check_size, check_vector }
 
@@ -291,14 +293,14 @@ pub fn Sketch.leading(self, limit: Size) -> Basis {
   claim result.dimension == @dimension and result.directions.size <= min(limit, @row_budget)
   claim identical(result.levels(), @levels()) and result.has_totals(@count, @total_energy)
 
-  // The basis's bound also covers the noise that the rotation leaves out.
-  claim result.error_bound == @error_bound + @principal_rows().1
+  // The basis's bound also covers the noise that's left out.
+  claim result.error_bound == @error_bound + @real_rows().1
   claim every direction in result.directions {
     if direction.energy < @error_bound { direction.is_uncertain }
   }
 
-  // They're the first of the principal rows, which are strongest first, and none is skipped.
-  spec principal = @principal_rows().0
+  // They're the first of the real rows, which are strongest first, and none is skipped.
+  spec principal = @real_rows().0
 
   claim result.directions.size == min(limit, principal.size)
   claim every i, direction in result.directions { direction.energy == principal[i].energy }
@@ -306,10 +308,10 @@ pub fn Sketch.leading(self, limit: Size) -> Basis {
 
   // All else is unexplained: what the sketch had lost, that noise, and the weaker rows.
   claim result.leaves_unexplained(
-    @lost_energy + @principal_rows().1 + held_energy(principal[result.directions.size..])
+    @lost_energy + @real_rows().1 + held_energy(principal[result.directions.size..])
   )
 
-  (rows, noise) = @principal_rows()
+  (rows, noise) = @real_rows()
   strongest = rows.first_items(limit)
   bound = @error_bound + noise
   unexplained = @lost_energy + noise + held_energy(rows[strongest.size..])
@@ -352,23 +354,23 @@ fn Sketch.insert(edit self, take row: Row) {
   claim if old @rows.size >= @capacity() { @has_made_room_in(old self) }
 
   if @rows.size >= @capacity() {
-    noise = rotate_to_principal(edit @rows, @dimension)
+    too_faint = rotate_to_principal(edit @rows, @dimension)
     energies = @rows.map(each => F64(each.energy))
     loss = shrink(edit @rows, @capacity() / 2)
-    @error_bound = @error_bound + noise + loss
-    @lost_energy = @lost_energy + noise + shrunk_away(energies, loss)
+    @error_bound = @error_bound + too_faint + loss
+    @lost_energy = @lost_energy + too_faint + shrunk_away(energies, loss)
   }
 
   @rows.push(row)
 }
 
-// Whether the rows before the newest are what's left of a full sketch's, and all that was given up
-// went into the bound.
+// Whether the rows before the newest are what's left of a full sketch's, and all that was given up,
+// apart from rounding, went into the bound.
 spec fn Sketch.has_made_room_in(self, full: Sketch) -> Bool {
-  (rotated, noise) = full.principal_rows()
+  (rotated, too_faint) = full.principal_rows()
   keep = full.capacity() / 2
   not @rows.is_empty()
-    and @error_bound == full.error_bound + noise + shrink_loss(rotated, keep)
+    and @error_bound == full.error_bound + too_faint + shrink_loss(rotated, keep)
     and are_shrunk(@rows[..@rows.size - 1], from: rotated, keep: keep)
 }
 
@@ -377,11 +379,27 @@ spec fn Sketch.has_made_room_in(self, full: Sketch) -> Bool {
 fn Sketch.capacity(self) -> Size { min(@row_budget, 2 * @dimension) }
 
 // Returns a copy of the rows that's rotated to their principal directions, and the energy of the
-// rounding noise that it leaves out.
+// rows that were too faint for that.
 fn Sketch.principal_rows(self) -> (List<Row>, F64) {
   var rows = copy @rows
-  noise = rotate_to_principal(edit rows, @dimension)
-  (rows, noise)
+  too_faint = rotate_to_principal(edit rows, @dimension)
+  (rows, too_faint)
+}
+
+// Returns the principal rows that aren't rounding noise, and the energy of all that's left out.
+fn Sketch.real_rows(self) -> (List<Row>, F64) {
+  claim every row in result.0 { row.energy > 0.0 }
+  claim result.1 >= 0.0
+
+  // None is left out unless it's 1e12 times shorter than the strongest.
+  spec principal = @principal_rows().0
+  claim every row in principal {
+    row.energy < 1e-24 * principal[0].energy or result.0.any(kept => identical(kept, row))
+  }
+
+  (rows, too_faint) = @principal_rows()
+  (real, noise) = split_off_noise(rows, @mean.values, @count)
+  (real, too_faint + held_energy(noise))
 }
 
 // Takes the same energy from every row, just enough that at most `keep` have any left, and returns

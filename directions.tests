@@ -27,13 +27,13 @@ test "rows that tie are all given up" {
   expect sketch.row_count() == 1 and sketch.error_bound == 1.0
 }
 
-test "what's dropped as rounding noise goes into the bound" {
-  (strong, weak) = each((1.0, 1e-13), (0.0, 1e-150))
+test "a weak direction goes into the bound, whether it's shrunk away or too faint to keep" {
+  (strong, weak, rows_that_lose) = each((1.0, 1e-13, 2.0), (0.0, 1e-150, 1.0))
   var sketch = Sketch.new(2, 2)
   for vector in [[strong, weak], [strong, -weak], [0.0, 0.0]] { sketch.add(vector) }
   expect sketch.energy_along([0.0, 1.0]) == 0.0
   expect (sketch.error_bound / (2.0 * weak * weak)).is_near(1.0, 1e-4)
-  expect sketch.lost_energy == sketch.error_bound
+  expect sketch.lost_energy == rows_that_lose * sketch.error_bound
 }
 
 test "a budget far above the dimension isn't used, and only rounding noise is lost" {

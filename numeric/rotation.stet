@@ -12,8 +12,11 @@ import ./vectors { Energy, energy_of }
 // Each pass resolves about 16 powers of ten in energy, and an F64 spans about 600.
 const max_passes = 64
 
-// A row with less than this share of its sources' energy is what rounding left when they canceled.
+// When larger numbers cancel, rounding leaves less than this share of their energy.
 const noise_share = 1e-24
+
+// Rows are only nearly orthogonal, so this share of one's energy may really be a stronger one's.
+const stray_share = 1e-20
 
 // Below this, a row's dot products lose their digits to underflow.
 const least_energy = 1e-290
@@ -41,7 +44,10 @@ pub spec fn is_strongest_first(rows: [Row]) -> Bool {
 }
 
 // Makes the rows orthogonal and puts the strongest first, without changing their total energy along
-// any direction. Rows that hold only rounding noise are dropped, and the result is their energy.
+// any direction. Rows that are too faint to rotate are dropped, and the result is their energy.
+//
+// Rows that hold only rounding are dropped too, but aren't counted. A huge sensor's rounding can
+// dwarf all the other sensors, and would stay in a bound once that sensor was removed.
 pub fn rotate_to_principal(edit rows: List<Row>, dimension: Size) -> F64 {
   proved require rows.all(row => row.values.size == dimension and row.is_measured())
   claim rows.size <= old rows.size
@@ -61,6 +67,7 @@ pub fn rotate_to_principal(edit rows: List<Row>, dimension: Size) -> F64 {
 }
 
 pub fn held_energy(rows: [Row]) -> F64 {
+  claim result >= 0.0
   claim every row in rows { row.energy <= result }
   claim if rows.is_empty() { result == 0.0 }
 
@@ -72,7 +79,7 @@ fn is_conserved(before: F64, after: F64) -> Bool {
   after <= 1.000001 * before and (before <= 1.000001 * after or before < faint_energy)
 }
 
-// Returns the energy of the rows that it dropped.
+// Returns the energy of the rows that were too faint to keep.
 fn make_orthogonal(edit rows: List<Row>, dimension: Size) -> F64 {
   // For each row, the energy that it would have if nothing had canceled.
   var source_energies = rows.map(row => F64(row.energy))
@@ -94,20 +101,81 @@ fn make_orthogonal(edit rows: List<Row>, dimension: Size) -> F64 {
   panic("the rows should have become orthogonal")
 }
 
-// Returns the energy of the rows that it removed.
+// Removes the rows that are too faint or are only rounding, and returns the faint ones' energy.
 fn drop_noise(edit rows: List<Row>, edit source_energies: List<F64>) -> F64 {
   require source_energies.size == rows.size
   claim every row in rows { row.energy >= least_energy }
 
-  var dropped_energy = 0.0
+  var dropped_energy = 0.0, sensor_energies = List<F64>()
   for i in reverse 0..rows.size {
-    if rows[i].energy < least_energy or rows[i].energy < noise_share * source_energies[i] {
-      dropped_energy += rows.swap_remove(i).energy
-      _ = source_energies.swap_remove(i)
+    if rows[i].energy < least_energy {
+      dropped_energy += rows[i].energy
+    } else {
+      if rows[i].energy >= noise_share * source_energies[i] { continue }
+
+      // What's next to nothing beside a huge sensor may be all that another sensor read.
+      if sensor_energies.is_empty() { sensor_energies = energy_by_sensor(rows) }
+      if not is_noise_for_every_sensor(rows[i], sensor_energies) { continue }
     }
+
+    _ = rows.swap_remove(i)
+    _ = source_energies.swap_remove(i)
   }
 
   dropped_energy
+}
+
+fn is_noise_for_every_sensor(row: Row, sensor_energies: [F64]) -> Bool {
+  for k, x in row.values {
+    if x * x > noise_share * sensor_energies[k] { return false }
+  }
+
+  true
+}
+
+simd fn energy_by_sensor(rows: [Row]) -> List<F64> {
+  var energies = List.filled(rows[0].values.size, 0.0)
+  for row in rows {
+    values = row.values[..energies.size]
+    for k in 0..energies.size { energies[k] += values[k] * values[k] }
+  }
+
+  energies
+}
+
+// Splits rotated rows into the real ones, and those that rounding could have made up. A rotation
+// keeps the latter, since they may prove real once a sensor is removed. Any `levels` were taken off
+// the `count` readings that the rows came from.
+pub fn split_off_noise(take rows: List<Row>, levels: [F64], count: Int) -> (List<Row>, List<Row>) {
+  proved require is_strongest_first(rows)
+  claim is_strongest_first(result.0)
+  claim result.0.size + result.1.size == old rows.size
+
+  // Only a row that's 1e12 times shorter than the strongest can be taken for noise.
+  claim result.0.is_empty() == (old rows).is_empty()
+  claim every row in result.1 { row.energy < 1e-24 * (old rows)[0].energy }
+
+  if rows.size <= 1 { return (rows, []) }
+  limit = noise_share * rows[0].energy
+  prove not (rows[0].energy < limit)
+
+  // A reading was rounded before its level came off.
+  var sensor_energies = energy_by_sensor(rows)
+  for k, level in levels { sensor_energies[k] += F64(count) * level * level }
+
+  noise = rows.filter(row => row.energy < limit and has_canceled(row, sensor_energies))
+  rows.retain(row => not (row.energy < limit and has_canceled(row, sensor_energies)))
+  (rows, noise)
+}
+
+// Whether a row has next to none of the energy of the sensors that take part in it.
+fn has_canceled(row: Row, sensor_energies: [F64]) -> Bool {
+  uncanceled = math.sum_of_pairs(row.values, sensor_energies, (x, energy) => {
+    share = x * x / row.energy
+    if share > stray_share { share * energy } else { 0.0 }
+  })
+
+  row.energy < noise_share * uncanceled
 }
 
 fn dot_products(rows: [Row]) -> List<F64> {

@@ -37,7 +37,18 @@ fn check(empty: Sketch, weak_length: F64, batch_size: Int) {
   }
 }
 
+// A fourth sensor overloads in every third reading, and is removed at the end.
+fn check_overload(take sketch: Sketch, weak_length: F64) {
+  for n in 0..1_000_000 {
+    sketch.add(reading(n, 0.0, weak_length) + [if n % 3 == 0 { 9.9e37 } else { 293.15 }])
+  }
+
+  sketch.remove_sensor(3)
+  check_usual(sketch, weak_length * weak_length)
+}
+
 fn main() {
+  for empty in [Sketch.new(4, 8), Sketch.centred(4, 8)] { check_overload(empty, weak_length: 2e-6) }
   for empty in [Sketch.new(3, 6), Sketch.centred(3, 6)] {
     check(empty, weak_length: 2e-6, batch_size: 10_000_000)
     check(empty, weak_length: 2e-6, batch_size: 100)

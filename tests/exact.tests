@@ -2,10 +2,13 @@
 import directions { Sketch }
 import math
 
-// What "up to rounding" allows in these tests, as a share of the total energy.
-const rounding_share = 1e-13
+pub data Exact {
+  count: Int,
+  covariance: List<List<F64>>,
 
-pub data Exact { count: Int, covariance: List<List<F64>> }
+  // What "up to rounding" allows in these tests, as a share of the total energy.
+  rounding_share: F64 = 1e-13,
+}
 
 pub fn Exact.new(dimension: Size) -> Exact {
   Exact { count: 0, covariance: List.filled(dimension, List.filled(dimension, 0.0)) }
@@ -55,7 +58,7 @@ pub fn Exact.energy_along(self, unit: [F64]) -> F64 {
   dot(unit, @covariance.map(row => dot(row, unit)))
 }
 
-pub fn Exact.rounding(self) -> F64 { rounding_share * @total_energy() + F64.smallest_normal() }
+pub fn Exact.rounding(self) -> F64 { @rounding_share * @total_energy() + F64.smallest_normal() }
 
 pub fn dot(a: [F64], b: [F64]) -> F64 { List.filled_by(a.size, i => a[i] * b[i]).sum() }
 

@@ -31,10 +31,18 @@ test "a direction is uncertain below the bound, and not at it or above it" {
   expect basis.without_uncertain().directions == basis.directions[..2 - Int(is_uncertain)]
 }
 
-// The first sensor is a clock in milliseconds, and beside it the second looks like rounding noise.
-test "a direction is uncertain if a stronger one was left out as noise" {
+test "a quiet sensor keeps its direction beside a clock in milliseconds" {
   var sketch = Sketch.new(3, 6)
   for vector in [[1.8e12, 1.0, 0.0], [1.8e12, -1.0, 0.0], [0.0, 0.0, 0.1]] { sketch.add(vector) }
+  found = sketch.leading(3).directions
+  expect found.map(direction => direction.is_uncertain) == [false, false, false]
+  expect found[1].energy.is_near(2.0, 1e-6)
+}
+
+// The first two sensors are such clocks, and the gap between them looks like rounding noise.
+test "a direction is uncertain if a stronger one was left out as noise" {
+  var sketch = Sketch.new(3, 6)
+  for vector in [[1.8e12, 1.8e12, 0.0], [1.0, -1.0, 0.0], [0.0, 0.0, 0.1]] { sketch.add(vector) }
   basis = sketch.leading(3)
   expect basis.directions.map(direction => direction.is_uncertain) == [false, true]
   expect basis.error_bound.is_near(2.0, 1e-6)

@@ -5,7 +5,6 @@ import json
 import random
 import ./exact {
   Exact, covariance_of, expect_covariance_within, expect_small_bound, expect_small_bound_for,
-  expect_within_bound,
 }
 import ./streams { Shape, any_shape, merged, stream, stream_with_energies }
 
@@ -98,16 +97,19 @@ fn after_overloads(
 
 fn exact_for(sketch: Sketch, healthy: [List<F64>]) -> Exact {
   size = sketch.dimension
-  if sketch.is_centred { Exact.about_mean(healthy, size) } else { Exact.of(healthy, size) }
+  exact = if sketch.is_centred { Exact.about_mean(healthy, size) } else { Exact.of(healthy, size) }
+
+  // An overload takes a rotation more passes, and each one rounds. The promise is a millionth.
+  Exact { ..exact, rounding_share: 1e-11 }
 }
 
 test "with budget to spare, overloads cost the other sensors only their own rounding" (seed: u32) {
   var rng = random.new(seed)
-  dimension = rng.between(1, 6)
+  (dimension, overloads) = (rng.between(1, 6), rng.between(1, 4))
   healthy = stream(each(Shape.all), dimension, rng.between(2, 40), edit rng)
-  sketch = after_overloads(healthy, rng.between(1, 4), 2 * dimension, edit rng)
+  sketch = after_overloads(healthy, overloads, 2 * dimension, edit rng)
   exact = exact_for(sketch, healthy)
-  expect_within_bound(sketch, exact)
+  expect_sound(sketch, exact, overloads)
   expect_small_bound(sketch, exact, 2 * dimension)
 }
 
