@@ -41,7 +41,11 @@ A basis's `usual()` is the energy that its directions leave unexplained in an av
 3. Score some healthy readings that the sketch hasn't seen, and set the alarm above the highest, with a margin. The demo uses 1.5 times the highest. With few sensors, healthy scores vary much more than with hundreds.
 4. With no such readings, start high. Oddness averages at most 1 over the readings that were fed in, so at most one in 100 of those reaches 100, one in 10 reaches 10, and so on.
 
-One sensor among many that's off by `e` adds about `e² / usual()`, which tells you the smallest fault that a level can catch. The largest entry of `residual` says which sensor to check.
+A sensor's *coverage* is the share of the energy of a change in that sensor alone that the directions leave unexplained. One that's off by `e` adds about `coverage * e² / usual()`, which tells you the smallest fault in it that a level can catch.
+
+**A sensor with little coverage needs a limit of its own,** so look at `coverages()` for each new basis. One that moves on its own, such as the only outdoor thermometer, has a direction to itself, and can be 100 K off with no alarm.
+
+The largest entry of `residual` says which sensor to check.
 
 ## When a sensor dies
 A dead sensor makes every reading odd, which hides any other fault. Remove it and carry on, with no need for the old readings. To continue the example, say that thermometer 1 now reads 0:
@@ -104,6 +108,7 @@ A direction that's weaker than `error_bound` is marked uncertain, since the sket
 | `residual(vector)` | Returns the unexplained part itself, sensor by sensor. |
 | `usual()` | Returns the part of the sketch's total energy that these directions don't hold, divided by its count. |
 | `oddness(vector)` | Returns the residual's squared length divided by the usual. |
+| `coverages()` | Returns each sensor's coverage, from 0 to 1. |
 
 A call fails with a `Problem` for a vector of the wrong size, a NaN or an infinity, a direction of zeros, or numbers that would overflow, which includes a total energy or one reading's squared length over 1e300. A merge of a plain and a centred sketch fails with `:mixed_kinds`. `remove_sensor` fails with `:no_such_sensor` for a position that's negative or past the last, and otherwise with `:only_sensor` if there's no other. `oddness` fails with `:nothing_to_compare` if there were no readings, the basis has as many directions as sensors, or the usual is at most 1e-12 of the total energy per reading.
 

@@ -7,6 +7,9 @@ import ./problem { Problem, check_vector }
 // Unexplained energy that's no more than this share of the total could be just rounding.
 const least_unexplained_share = 1e-12
 
+// Taking the explained share from 1 is quick, but below this it leaves too few digits.
+const least_rough_coverage = 1e-4
+
 pub data Direction {
   // It has length 1, and its largest entry is positive.
   vector: List<F64>,
@@ -184,6 +187,32 @@ pub fn Basis.oddness(self, vector: [F64]) -> F64 fails Problem {
   oddness = energy_of(@residual(vector).map(x => x / usual_length))
   if not oddness.is_finite() { fail :too_large }
   oddness
+}
+
+// Returns how well each sensor is watched, from 0 to 1: the share of the energy of a change in that
+// sensor alone that the directions leave unexplained.
+pub fn Basis.coverages(self) -> List<F64> {
+  claim result.size == @dimension
+  claim every coverage in result { 0.0 <= coverage <= 1.0 }
+  claim if @directions.is_empty() { result.all(coverage => coverage == 1.0) }
+
+  List.filled_by(@dimension, sensor => @coverage_of(sensor))
+}
+
+fn Basis.coverage_of(self, sensor: Int) -> F64 {
+  claim 0.0 <= result <= 1.0
+  claim if @directions.is_empty() { result == 1.0 }
+
+  rough = 1.0 - @directions.sum(direction => direction.vector[sensor].powi(2))
+  if least_rough_coverage <= rough <= 1.0 { return rough }
+
+  var change = List.filled(@dimension, 0.0)
+  change[sensor] = 1.0
+  for direction in @directions {
+    subtract_multiple(edit change, direction.vector[sensor], direction.vector)
+  }
+
+  share_of(energy_of(change), 1.0)
 }
 
 fn Basis.less_levels(self, vector: [F64]) -> List<F64> fails Problem {

@@ -49,7 +49,7 @@ test "two directions for two sensors have nothing to compare with, though energy
 
   sketch.remove_sensor(2)
   basis = sketch.leading(2)
-  expect basis.usual().is_near(0.4, 1e-13)
+  expect basis.usual().is_near(0.4, 1e-13) and basis.coverages().all(each => each < 1e-20)
   expect basis.oddness([1e6, -1e6]) fails :nothing_to_compare
   expect basis.oddness([1.0, 2.0, 3.0]) fails :wrong_size(Mismatch { expected: 2, found: 3 })
   expect basis.oddness([1.0, F64.nan()]) fails :not_finite(1)
@@ -113,7 +113,7 @@ test "README.md's example finds the broken thermometer" {
 }
 
 // This is what README.md's advice on alarms rests on.
-test "new healthy readings score about 1, and a fault adds its square over the usual" {
+test "new healthy readings score about 1, and a fault adds what's estimated" {
   var rng = random.new(1), sketch = Sketch.centred(100, 40)
   readings = stream(:few_patterns, 100, 1200, edit rng).map(vector => vector.map(x => x + 293.15))
   for reading in readings[..1000] { sketch.add(reading) }
@@ -125,4 +125,5 @@ test "new healthy readings score about 1, and a fault adds its square over the u
   for edit reading in broken { reading[7] += 2.0 }
   added = broken.sum(reading => basis.oddness(reading)) / 200.0 - healthy
   expect 0.9 <= added / (4.0 / basis.usual()) <= 1.0
+  expect (added / (basis.coverages()[7] * 4.0 / basis.usual())).is_near(1.0, 0.01)
 }
