@@ -18,3 +18,18 @@ test "the demo finds both patterns, and the broken sensor" {
     "alarm: sensor 42 is furthest out of line",
   ]
 }
+
+fn reported(vector: [F64], basis: Basis) -> Text {
+  var stdout = FakeStdout.new()
+  with Console = edit stdout { report("it", vector, basis, 1.5) }
+  stdout.out.utf8_lossy()
+}
+
+test "a dead sensor is named, though its residual is the smallest" {
+  var sketch = Sketch.centred(3, 6)
+  sketch.add([293.0, 291.0, 291.0])
+  sketch.add([287.0, 289.0, 289.0])
+  sketch.add([290.0, 290.1, 289.9])
+  sketch.add([290.0, 289.9, 290.1])
+  expect reported([0.0, 290.0, 290.0], sketch.leading(1)).contains("alarm: sensor 0 ")
+}
