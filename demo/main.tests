@@ -33,3 +33,23 @@ test "a dead sensor is named, though its residual is the smallest" {
   sketch.add([290.0, 289.9, 290.1])
   expect reported([0.0, 290.0, 290.0], sketch.leading(1)).contains("alarm: sensor 0 ")
 }
+
+test "the sensor that's named is the broken one, whatever its part in the directions" (seed: u32) {
+  // Three sensors follow the weather, each by its own amount, and the rest follow the heating.
+  var rng = random.new(seed), sketch = Sketch.centred(12, 8)
+  swings = List.filled_by(12, _ => 1.0 + 4.0 * rng.float())
+  readings = List.filled_by(100, _ => {
+    (weather, heating) = (rng.normal(), rng.normal())
+    List.filled_by(12, i => {
+      290.0 + swings[i] * (if i < 3 { weather } else { heating }) + 0.1 * rng.normal()
+    })
+  })
+
+  for vector in readings[1..] { sketch.add(vector) }
+  basis = sketch.leading(2)
+  for broken in 0..12 {
+    var latest = copy readings[0]
+    latest[broken] = [0.0, 390.0, 9.9e37][rng.below(3)]
+    expect reported(latest, basis).contains("alarm: sensor {broken} ")
+  }
+}
