@@ -33,6 +33,7 @@ None.
 - A row with an energy under 1e-290 is too faint to keep. Its energy goes into the sketch's bound when it's dropped to make room, and into the basis's bound when `leading` leaves it out.
 - A row is dropped as rounding, and goes into no bound, if it's 1e12 times shorter than the rows that it's mixed from and holds at most 1e-24 of each sensor's energy in the sketch.
 - `leading` also leaves out a direction that's 1e12 times shorter than both the strongest one and the readings of the sensors that take part in it, levels included. Its energy goes into the basis's bound, and the sketch keeps it.
+- For blame, nothing is unexplained if each entry of the residual is at most 1e-14 of what the directions took off that sensor.
 - A negative position is refused like one past the last sensor.
 - A removal never raises the total energy, even by rounding. What's left is what the rows still hold plus all that the sketch had lost, and is accurate even if the sensor dwarfed the others.
 - A merge can't tell whether two sketches saw the same vectors, so those are counted twice.

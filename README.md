@@ -109,6 +109,7 @@ A direction that's weaker than `error_bound` is marked uncertain, since the sket
 | `usual()` | Returns the part of the sketch's total energy that these directions don't hold, divided by its count. |
 | `oddness(vector)` | Returns the residual's squared length divided by the usual. |
 | `coverages()` | Returns each sensor's coverage, from 0 to 1. |
+| `blames(vector)` | Returns each sensor's blame, from 0 to 1. It's refused only when the residual is. |
 
 A call fails with a `Problem` for a vector of the wrong size, a NaN or an infinity, a direction of zeros, or numbers that would overflow, which includes a total energy or one reading's squared length over 1e300. A merge of a plain and a centred sketch fails with `:mixed_kinds`. `remove_sensor` fails with `:no_such_sensor` for a position that's negative or past the last, and otherwise with `:only_sensor` if there's no other. `oddness` fails with `:nothing_to_compare` if there were no readings, the basis has as many directions as sensors, or the usual is at most 1e-12 of the total energy per reading.
 

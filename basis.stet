@@ -10,6 +10,12 @@ const least_unexplained_share = 1e-12
 // Taking the explained share from 1 is quick, but below this it leaves too few digits.
 const least_rough_coverage = 1e-4
 
+// A sensor with less coverage than this is never blamed.
+const least_blamed_coverage = 1e-9
+
+// Rounding can leave about this much of what's taken off a reading.
+const residual_rounding = 1e-14
+
 pub data Direction {
   // It has length 1, and its largest entry is positive.
   vector: List<F64>,
@@ -120,8 +126,8 @@ pub fn Basis.coordinates(self, vector: [F64]) -> List<F64> fails Problem {
   if @mean.is_empty() { @project(vector) } else { @project(@less_levels(vector)) }
 }
 
-// Returns the part of the vector that the directions don't explain. Its largest entries show which
-// sensors are out of line.
+// Returns the part of the vector that the directions don't explain. Its largest entry can be a
+// healthy sensor's, so use `blames` to find a broken one.
 pub fn Basis.residual(self, vector: [F64]) -> List<F64> fails Problem {
   claim if succeeds { @fits(vector) and @fits(result) }
   claim if @fits(vector) and @directions.is_empty() and is_finite(@movement_of(vector)) {
@@ -129,6 +135,11 @@ pub fn Basis.residual(self, vector: [F64]) -> List<F64> fails Problem {
   }
 
   claim if @fits(vector) { succeeds or fails :too_large }
+  claim if succeeds {
+    movement = @movement_of(vector)
+    is_finite(movement)
+      and is_finite(@directions.map(direction => math.dot(direction.vector, movement)))
+  }
 
   check_vector(vector, @dimension)
   @less_directions(@less_levels(vector))
@@ -213,6 +224,53 @@ fn Basis.coverage_of(self, sensor: Int) -> F64 {
   }
 
   share_of(energy_of(change), 1.0)
+}
+
+// Returns each sensor's blame for a reading, from 0 to 1: the share of the unexplained energy that
+// changing that sensor alone could remove. If just one is broken, check those with the most.
+pub fn Basis.blames(self, vector: [F64]) -> List<F64> fails Problem {
+  claim succeeds == (Basis.residual(_, vector) returned _)
+  claim if succeeds {
+    result.size == @dimension and result.all(blame => 0.0 <= blame <= 1.0)
+  }
+
+  claim if succeeds {
+    every sensor, blame in result {
+      if @coverage_of(sensor) < 1e-9 { blame == 0.0 }
+    }
+  }
+
+  residual = @residual(vector)
+  if @is_rounding(residual, @coordinates(vector)) { return List.filled(@dimension, 0.0) }
+
+  // Rounding leaves a little of a large reading along the directions, which would count against a
+  // sensor with little coverage. So they're taken off once more.
+  var unexplained = unit(residual) else panic("zeros should count as rounding")
+  for direction in @directions {
+    subtract_multiple(edit unexplained, math.dot(unexplained, direction.vector), direction.vector)
+  }
+
+  whole = energy_of(unexplained)
+  List.filled_by(@dimension, sensor => blame_for(unexplained[sensor], @coverage_of(sensor), whole))
+}
+
+// The best change to a sensor removes the square of its residual, over its coverage.
+fn blame_for(residual: F64, coverage: F64, whole: Energy) -> F64 {
+  if coverage < least_blamed_coverage or whole == 0.0 { return 0.0 }
+  share_of(residual * residual / coverage, whole)
+}
+
+// Whether a residual is zeros, or no more than the rounding of what came off each sensor.
+fn Basis.is_rounding(self, residual: [F64], coordinates: [F64]) -> Bool {
+  for sensor, x in residual {
+    rounding = math.sum_of_pairs(coordinates, @directions, (coordinate, direction) => {
+      residual_rounding * (coordinate * direction.vector[sensor]).abs()
+    })
+
+    if x.abs() > rounding { return false }
+  }
+
+  true
 }
 
 fn Basis.less_levels(self, vector: [F64]) -> List<F64> fails Problem {

@@ -1,5 +1,5 @@
 // How well a basis watches each sensor, and which one it blames for a reading.
-import directions { Basis, Sketch }
+import directions { Basis, Mismatch, Sketch }
 import random
 import ./exact { dot, minus }
 import ./streams { Shape, merged, stream }
@@ -64,5 +64,81 @@ test "a coverage is the unexplained share of a change in that sensor, however sm
   for sensor, coverage in basis.coverages() {
     unexplained = trace_of(sensor, basis)
     expect coverage.is_near(dot(unexplained, unexplained), 1e-6 * coverage + 1e-22)
+  }
+}
+
+test "a broken sensor has the most blame, though not the largest residual" {
+  basis = together().leading(1)
+  expect is_close(basis.residual([0.0, 290.0, 290.0]), [-580.0, 870.0, 870.0].map(x => x / 11.0))
+  expect is_close(basis.blames([0.0, 290.0, 290.0]), [1.0, 0.45, 0.45])
+  expect is_close(basis.blames([290.0, 291.0, 290.0]), [0.45, 1.0, 0.01])
+  expect is_close(together().leading(0).blames([293.0, 294.0, 290.0]), [0.36, 0.64, 0.0])
+}
+
+test "a sensor with no coverage has no blame, and twins share all of it" {
+  basis = apart().leading(2)
+  expect basis.oddness([100.0, 4.0, 0.0]).is_near(12.0, 1e-11)
+  expect is_close(basis.blames([100.0, 4.0, 0.0]), [0.0, 1.0, 1.0])
+}
+
+fn line_along(vector: [F64]) -> Basis {
+  var sketch = Sketch.new(vector.size, 2)
+  sketch.add(vector)
+  sketch.leading(1)
+}
+
+test "no sensor is blamed if nothing is unexplained" {
+  basis = together().leading(1)
+  expect basis.blames(basis.levels()) == [0.0, 0.0, 0.0]
+  expect basis.blames([293.0, 291.0, 291.0]) == [0.0, 0.0, 0.0]
+  expect line_along([0.1, 0.2, 0.3]).blames([0.7, 1.4, 2.1]) == [0.0, 0.0, 0.0]
+  expect apart().leading(3).blames([5.0, 0.0, 7.0]) == [0.0, 0.0, 0.0]
+}
+
+test "a sensor is blamed only once its coverage reaches 1e-9" {
+  (coverage, blame) = each((0.999e-9, 0.0), (1.001e-9, 1.0))
+  basis = line_along([1.0, coverage.sqrt()])
+  expect is_close(basis.blames([1e6 + 1.0, 1e6 * coverage.sqrt()]), [blame, 1.0])
+}
+
+test "blame doesn't depend on the size of the fault" {
+  size = each(5e-324, 1e-200, -1.0, 1e307)
+  blames = line_along([1.0, 0.0, 0.0]).blames([each(0.0, 1e300), 3.0 * size, 4.0 * size])
+  expect is_close(blames, [0.0, 0.36, 0.64])
+}
+
+test "blames are refused as the residual is, and need nothing to compare with" {
+  basis = together().leading(1)
+  expect basis.blames([290.0, 290.0]) fails :wrong_size(Mismatch { expected: 3, found: 2 })
+  expect basis.blames([290.0, F64.nan(), 290.0]) fails :not_finite(1)
+  expect basis.blames([1.7e308, 1.7e308, 1.7e308]) fails :too_large
+  expect Sketch.centred(2, 2).leading(1).blames([0.0, 3.0]) == [0.0, 1.0]
+}
+
+test "a blame is what the best change to that sensor removes" (seed: u32) {
+  var rng = random.new(seed)
+  basis = any_basis(each(Shape.all), edit rng)
+  scale = 1.0 + basis.levels().sum(level => level.abs())
+  reading = basis.levels().map(level => level + scale * rng.normal())
+  before = basis.residual(reading)
+  for sensor, blame in basis.blames(reading) {
+    step = trace_of(sensor, basis)
+    if dot(step, step) < 1e-9 {
+      expect blame == 0.0
+    } else {
+      best = dot(before, step) / dot(step, step)
+      after = minus(before, step.map(x => best * x))
+      expect blame.is_near(1.0 - dot(after, after) / dot(before, before), 1e-6)
+    }
+  }
+}
+
+test "a sensor that's the only one off has all the blame, if it's covered" (seed: u32) {
+  var rng = random.new(seed)
+  basis = any_basis(each(Shape.all), edit rng)
+  for sensor, coverage in basis.coverages() {
+    var reading = basis.levels()
+    reading[sensor] += 1.0 + reading[sensor].abs()
+    expect basis.blames(reading)[sensor].is_near(if coverage < 1e-9 { 0.0 } else { 1.0 }, 1e-6)
   }
 }
