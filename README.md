@@ -20,7 +20,7 @@ fn main() {
   broken = [294.1, 295.9, 296.0, 300.1]
   Console.print(basis.oddness(healthy).to_fixed(1))  // 0.9
   Console.print(basis.oddness(broken).to_fixed(1))   // 102.9
-  if basis.residual(broken).find_max_by(x => x.abs()) is some(sensor) {
+  if basis.blames(broken).find_max_by(blame => blame) is some(sensor) {
     Console.print("check sensor {sensor}")           // check sensor 2
   }
 }
@@ -45,7 +45,12 @@ A sensor's *coverage* is the share of the energy of a change in that sensor alon
 
 **A sensor with little coverage needs a limit of its own,** so look at `coverages()` for each new basis. One that moves on its own, such as the only outdoor thermometer, has a direction to itself, and can be 100 K off with no alarm.
 
-The largest entry of `residual` says which sensor to check.
+## Finding the broken sensor
+After an alarm, check the sensor with the most *blame*. That's the share of the reading's unexplained energy that changing that sensor alone could remove. Don't go by the largest entry of `residual`, which can be a healthy sensor's.
+
+- **This assumes one broken sensor.** With two or more, a healthy one can have the most blame.
+- **Sensors with nearly equal blame can't be told apart,** as when two outdoor thermometers disagree. Check each before you remove one, since a removal can't be undone, and removing the healthy one can silence the alarm.
+- A blame is 0 if nothing is unexplained, or if the sensor's coverage is under 1e-9. It says where to look, and only oddness says whether anything is wrong.
 
 ## When a sensor dies
 A dead sensor makes every reading odd, which hides any other fault. Remove it and carry on, with no need for the old readings. To continue the example, say that thermometer 1 now reads 0:
@@ -59,7 +64,7 @@ fresh = sketch.leading(1).without_uncertain()
 raw = [294.1, 0.0, 298.0, 298.1]
 reading = live.map(sensor => raw[sensor])
 Console.print(fresh.oddness(reading).to_fixed(1))  // 128.1
-if fresh.residual(reading).find_max_by(x => x.abs()) is some(position) {
+if fresh.blames(reading).find_max_by(blame => blame) is some(position) {
   Console.print("check sensor {live[position]}")   // check sensor 3
 }
 ```
@@ -150,7 +155,9 @@ A sketch holds what it has seen as *rows*. It's *full* when they number its budg
 - A share is from 0 to 1, and never NaN. A vector at the levels has a share of 0, and with no directions any other share is 1.
 - The usual is the energy that the sketch had lost, plus that of every direction that's left out, divided by the count, also after `without_uncertain`. It's never negative, and is 0 with no readings. That it comes to the total less the directions' energies is only tested.
 - An oddness is finite and never negative. It's refused for a wrong size first, then for an entry that isn't finite, and then exactly when there's nothing to compare with. Any other refusal is `:too_large`.
-- Beyond that, the values of a residual, a share and an oddness are only tested. So is that they're refused as too large only on an overflow.
+- A basis with as many directions as sensors never gives an oddness.
+- Each sensor has a coverage and a blame from 0 to 1. With no directions, every coverage is 1. A sensor whose coverage is under 1e-9 has no blame, and `blames` is refused exactly when the residual is.
+- Beyond that, the values of a residual, a share, an oddness, a coverage and a blame are only tested. So is that they're refused as too large only on an overflow.
 
 **Removing a sensor**
 - It's refused exactly when there's no such sensor, or else it's the only one, each with its own problem. A refusal changes nothing.
@@ -164,7 +171,7 @@ A sketch holds what it has seen as *rows*. It's *full* when they number its budg
 
 ## What's checked on every call
 A check that fails is a panic. No input is known to cause one.
-- A vector's or a row's energy isn't negative or NaN. The proofs that the total, the bound, the share and the oddness are never negative or NaN rest on this.
+- A vector's or a row's energy isn't negative or NaN. The proofs that the total, the bound, the share, the oddness, the coverage and the blame are never negative or NaN rest on this.
 - The levels are finite, and the remainders that are kept beside them are too small to change them. The same test refuses a saved sketch.
 - A rotation's rows become orthogonal within 64 passes.
 - A rotation keeps its rows' total energy to one part in a million, unless that's under 1e-270. So `leading` finds at least one direction if any row has that much.
@@ -174,6 +181,7 @@ The streams in these tests have ties, repeats, large offsets and scales from 1e-
 - The bound itself, for a sketch and for a basis of all its directions, and that it's as small as "Choosing a budget" says: against the best k directions for up to 20 sensors, and the best k axes beyond that. Sketches and merges of up to 300 sensors are compared with the true covariance along all directions at once. Longer streams, and up to a million sensors, are checked along a few directions. Centred sketches are compared with the covariance about the true mean, and their levels with that mean, through adds and merges at different levels.
 - That the directions are orthonormal, have the right sign, and hold all that the sketch does, and that `energy_along` agrees with them, for up to 300 sensors.
 - The values of the residual and the share, and that an ordinary vector gets a share, for up to 600 sensors.
+- The values of coverage and blame, and that the demo names whichever sensor is broken, for up to 12 sensors.
 - That the oddness of the readings that were fed in averages at most 1, up to rounding, for both kinds and up to 12 sensors.
 - That the usual is right to a thousandth, through merges and saves, for up to 6 sensors, and on ten million readings of 3.
 - That after a removal, the bound and the total are right for the readings without that sensor, for up to 200 sensors, and through further adds, merges and removals for up to 7. That includes a sensor that fell to 0 from a billion times its movement.

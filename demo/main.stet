@@ -36,8 +36,10 @@ fn alarm_level(basis: Basis, healthy: [List<F64>]) -> F64 {
 fn report(name: Str, vector: [F64], basis: Basis, alarm: F64) {
   oddness = basis.oddness(vector)
   Console.print("{name} has oddness {oddness.to_fixed(2)}")
-  if oddness > alarm and basis.residual(vector).find_max_by(x => x.abs()) is some(sensor) {
-    Console.print("alarm: sensor {sensor} is furthest out of line")
+
+  // This assumes that just one sensor is broken.
+  if oddness > alarm and basis.blames(vector).find_max_by(blame => blame) is some(sensor) {
+    Console.print("alarm: sensor {sensor} has the most blame")
   }
 }
 

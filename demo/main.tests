@@ -15,7 +15,7 @@ test "the demo finds both patterns, and the broken sensor" {
     "alarm level: 1.50",
     "a healthy reading has oddness 0.82",
     "a reading with one sensor 3 K off has oddness 4.48",
-    "alarm: sensor 42 is furthest out of line",
+    "alarm: sensor 42 has the most blame",
   ]
 }
 

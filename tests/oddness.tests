@@ -110,6 +110,7 @@ test "README.md's example finds the broken thermometer" {
   expect basis.oddness([294.1, 295.9, 298.0, 300.1]).to_fixed(1) == "0.9"
   expect basis.oddness(broken).to_fixed(1) == "102.9"
   expect basis.residual(broken).find_max_by(x => x.abs()) == 2
+  expect basis.blames(broken).find_max_by(blame => blame) == 2
 }
 
 // This is what README.md's advice on alarms rests on.

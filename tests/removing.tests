@@ -194,5 +194,6 @@ test "README.md's example sees a second fault once the dead thermometer is remov
   reading = live.map(sensor => broken[sensor])
   expect fresh.oddness(live.map(sensor => healthy[sensor])) < 1.0
   expect fresh.residual(reading).find_max_by(x => x.abs()) is some(at) and live[at] == 3
+  expect fresh.blames(reading).find_max_by(blame => blame) is some(position) and live[position] == 3
   expect fresh.oddness(reading).to_fixed(1) == "128.1"
 }
