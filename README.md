@@ -120,7 +120,7 @@ A call fails with a `Problem` for a vector of the wrong size, a NaN or an infini
 
 To save or send a sketch, use `bytes.encode` or `json.encode`. One that was saved before there were centred sketches reads as plain. Update the programs that read sketches before those that write them: one from before sensors could be removed refuses today's bytes, and may refuse the JSON of a sketch that has had one removed. One from before centred sketches also takes a centred sketch's JSON for a plain one.
 
-A vector takes about `dimension * row_budget + row_budget²` steps, on average. On one core of a server, bench/main.stet adds a vector of 500 numbers in about 15 µs with 32 rows and 240 µs with 128, and scores one in 2 µs. At those sizes, a centred sketch takes up to a fifth longer. A sensor that has read 9.9e37 can make adding three or four times as slow until it's removed.
+A vector takes about `dimension * row_budget + row_budget²` steps, on average. On one core of a server, bench/main.stet adds a vector of 500 numbers in about 15 µs with 32 rows and 240 µs with 128, and scores one in 2 µs. At those sizes, a centred sketch takes up to a fifth longer. A sensor that has read 9.9e37 can make adding several times as slow until it's removed.
 
 ## What's proved
 These cover every call that doesn't panic. Some rest on the checks in the next section.
@@ -148,12 +148,12 @@ A sketch holds what it has seen as *rows*. It's *full* when they number its budg
 - Making room raises the bound by the energy that the shrink takes from each row, plus that of the faint rows that the rotation reports. The shrink drops no row that's stronger than that energy, and scales down the rows that it keeps. That the scale takes off just that energy, up to rounding, is proved for rows with energies from 1e-50 to 1e50.
 
 **Directions and scores**
-- `leading` returns as many directions as were asked for, or all that it finds if that's fewer. Of the rotation's, it leaves none out as *noise* unless it's 1e12 times shorter than the strongest. They have the highest energies of those, strongest first, and each energy is above 0. Which way they point, and what `energy_along` returns, are only tested.
+- `leading` returns as many directions as were asked for, or all that it finds if that's fewer. They have the highest energies of those, strongest first, and each energy is above 0. It takes none of the rotation's rows for *noise* unless that's 1e12 times shorter than the strongest. Which way they point, and what `energy_along` returns, are only tested.
 - A basis's bound is the sketch's, plus the energy of that noise and of the faint rows that the rotation reports. A direction is marked uncertain exactly when its reported energy is under that, and `without_uncertain` removes just those.
 - Each coordinate is the dot product of that direction with the vector less the levels. `coordinates` is refused exactly when the size is wrong, or an entry, that difference or a coordinate isn't finite.
 - A residual is finite, and has the vector's size.
 - A share is from 0 to 1, and never NaN. A vector at the levels has a share of 0, and with no directions any other share is 1.
-- The usual is the energy that the sketch had lost, plus that of every direction that's left out, divided by the count, also after `without_uncertain`. It's never negative, and is 0 with no readings. That it comes to the total less the directions' energies is only tested.
+- The usual is the energy that the sketch had lost, plus that of every direction that's left out, divided by the count, also after `without_uncertain`. It's never negative, and is 0 with no readings. Adding up what's left out, here and for a basis's bound, is only tested. So is that it comes to the total less the directions' energies.
 - An oddness is finite and never negative. It's refused for a wrong size first, then for an entry that isn't finite, and then exactly when there's nothing to compare with. Any other refusal is `:too_large`.
 - A basis with as many directions as sensors never gives an oddness.
 - Each sensor has a coverage and a blame from 0 to 1. With no directions, every coverage is 1. A sensor whose coverage is under 1e-9 has no blame, and `blames` is refused exactly when the residual is.
