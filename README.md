@@ -183,7 +183,7 @@ The streams in these tests have ties, repeats, large offsets and scales from 1e-
 - The values of the residual and the share, and that an ordinary vector gets a share, for up to 600 sensors.
 - The values of coverage and blame, and that the demo names whichever sensor is broken, for up to 12 sensors.
 - That the oddness of the readings that were fed in averages at most 1, up to rounding, for both kinds and up to 12 sensors.
-- That the usual is right to a thousandth, through merges and saves, for up to 6 sensors, and on ten million readings of 3.
+- That the usual is right to a thousandth, through merges and saves, for up to 6 sensors. slow/long_usual.stet checks it on ten million readings of 3, and has to be built and run by hand.
 - That after a removal, the bound and the total are right for the readings without that sensor, for up to 200 sensors, and through further adds, merges and removals for up to 7. That includes a sensor that fell to 0 from a billion times its movement.
 - That overloads of up to 1e148, in up to four sensors, cost up to 200 others no more than is promised, through merges and saves.
 - That rounding makes up no direction among up to 20 sensors with levels up to 300, whose movements differ by up to 1e8.
