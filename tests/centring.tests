@@ -98,6 +98,14 @@ test "the gap between two sketches' levels counts as energy" {
   expect merge_of(centred_of([]), centred_of([])) == centred_of([])
 }
 
+test "a merge with a copy of itself counts every reading twice" {
+  sketch = merge_of(centred_of(two_readings), centred_of(two_readings))
+  expect sketch.count == 4 and sketch.levels() == [10.0, 20.0]
+  expect sketch.total_energy.is_near(100.0, 1e-13) and sketch.error_bound == 0.0
+  [only] = sketch.leading(4).directions else panic("it should have one direction")
+  expect is_close(only.vector, [0.6, 0.8]) and only.energy.is_near(100.0, 1e-13)
+}
+
 test "a budget of 1 keeps the levels and the total, and stays within its bound" {
   (three, one) = (centred_of(three_readings, 1), centred_of([fourth_reading], 1))
   sketch = each(merge_of(three, one), merge_of(one, three))

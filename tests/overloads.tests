@@ -51,6 +51,29 @@ test "two sensors that overload together leave no trace in a plain sketch" {
   expect only.energy.is_near(300.0, 1e-11) and not only.is_uncertain
 }
 
+test "a sketch carries on after an overload" {
+  var sketch = Sketch.centred(2, 4)
+  for n in 0..6 {
+    sketch.add([290.0 + 2.0 * F64(n % 2), if n < 2 { 293.0 } else { overload }])
+  }
+
+  sketch.remove_sensor(1)
+  sketch.add([298.0])
+  expect sketch.count == 7 and sketch.levels() == [292.0]
+  expect sketch.total_energy.is_near(48.0, 1e-12) and sketch.error_bound == 0.0
+  expect sketch.leading(0).oddness([304.0]).is_near(21.0, 1e-12)
+}
+
+test "with no budget to spare, an overload stays in the bound" {
+  var sketch = Sketch.new(2, 1)
+  for reading in [[3.0, overload], [4.0, 0.0]] { sketch.add(reading) }
+  sketch.remove_sensor(1)
+  if each(false, true) { sketch = read_back(sketch) }
+
+  expect sketch.total_energy.is_near(9.801e75, 1e61) and sketch.error_bound.is_near(9.801e75, 1e61)
+  expect sketch.leading(2).directions is [only] and only.energy == 16.0 and only.is_uncertain
+}
+
 type Fault = once | stuck | flickering | wandering
 
 // Gives the readings one more sensor, which overloads.

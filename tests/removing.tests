@@ -87,6 +87,14 @@ test "after a removal, readings and merges of the new size are taken" {
   expect_four_readings_without_first_sensor(sketch)
 }
 
+test "a merge can't tell that two loggers removed different sensors" {
+  var sketch = without(fed(Sketch.new(3, 4), [[3.0, 4.0, 9.0]]), 2)
+  sketch.merge(without(fed(Sketch.new(3, 4), [[9.0, 6.0, 8.0]]), 0))
+  expect sketch.count == 2
+  [only] = sketch.leading(4).directions else panic("it should have one direction")
+  expect is_close(only.vector, [0.6, 0.8]) and only.energy.is_near(125.0, 1e-13)
+}
+
 test "the bound stays, and so does the energy that was lost along the removed sensor" {
   expect shrunk().total_energy == 14.0 and shrunk().error_bound == 1.0
   (position, total, direction, energy) =

@@ -142,3 +142,21 @@ test "a sensor that's the only one off has all the blame, if it's covered" (seed
     expect basis.blames(reading)[sensor].is_near(if coverage < 1e-9 { 0.0 } else { 1.0 }, 1e-6)
   }
 }
+
+test "a sensor is covered and blamed once its uncertain direction is left out" {
+  var sketch = Sketch.new(2, 2)
+  for vector in [[2.0, 0.0], [0.0, 2.0], [9.0, 0.0], [0.0, 1.0]] { sketch.add(vector) }
+  basis = sketch.leading(2)
+  expect basis.coverages() == [0.0, 0.0] and basis.blames([7.0, 3.0]) == [0.0, 0.0]
+  expect basis.oddness([7.0, 3.0]) fails :nothing_to_compare
+
+  certain = basis.without_uncertain()
+  expect certain.coverages() == [0.0, 1.0] and certain.blames([7.0, 3.0]) == [0.0, 1.0]
+  expect certain.oddness([7.0, 3.0]) == 4.0
+}
+
+test "two broken sensors put the blame on a healthy one" {
+  basis = line_along([1.0, 1.0, 1.0])
+  expect is_close(basis.residual([8.0, 8.0, 5.0]), [1.0, 1.0, -2.0])
+  expect is_close(basis.blames([8.0, 8.0, 5.0]), [0.25, 0.25, 1.0])
+}

@@ -1,5 +1,5 @@
 // The usual has to be right even when it's a tiny part of a long stream's energy.
-import directions { Sketch }
+import directions { Direction, Sketch }
 import json
 import random
 import ./streams { merged, stream_with_energies }
@@ -54,4 +54,17 @@ test "the usual is right to a thousandth, however little is unexplained" (seed: 
     expect (1000.0 * basis.usual()).is_near(unexplained, allowed)
     expect (1000.0 * basis.without_uncertain().usual()).is_near(unexplained, allowed)
   }
+}
+
+test "a budget of 1 holds only the latest row, and all the rest is unexplained" {
+  var sketch = Sketch.new(2, 1)
+  for vector in [[3.0, 0.0], [0.0, 4.0], [1.0, 0.0]] { sketch.add(vector) }
+  expect sketch.row_count() == 1 and sketch.total_energy == 26.0 and sketch.error_bound == 25.0
+
+  basis = sketch.leading(2)
+  expect basis.directions == [Direction { vector: [1.0, 0.0], energy: 1.0, is_uncertain: true }]
+  expect basis.usual() == 25.0 / 3.0 and basis.oddness([5.0, 5.0]).is_near(3.0, 1e-14)
+
+  certain = basis.without_uncertain()
+  expect certain.usual() == 26.0 / 3.0 and certain.oddness([5.0, 1.0]).is_near(3.0, 1e-14)
 }
