@@ -33,7 +33,7 @@ pub type Basis {
   pub readonly dimension: Size,
   pub readonly directions: List<Direction>,
 
-  // The sketch's bound, plus the energy that was left out of the directions as rounding noise.
+  // The sketch's bound, plus the energy of the faint and doubtful rows that were left out.
   pub readonly error_bound: F64,
 
   // The sketch's totals.

@@ -7,6 +7,15 @@
 //     true energy - error_bound <= the sketch's energy <= true energy
 //
 // A plain sketch measures the vectors as they came. A centred one measures them less their mean.
+//
+// Once the rows are rotated to their principal directions, one can be left out in four ways:
+//
+//     The row is   When                      Its energy goes into                Decided in
+//     shrunk       making room               the sketch's bound, once for all    `shrink`
+//     faint        making room               the sketch's bound                  numeric/rotation
+//                  `leading`                 the basis's bound
+//     rounding     making room, `leading`    no bound                            numeric/rotation
+//     doubtful     `leading`                 the basis's bound                   numeric/doubtful
 
 pub module
 
@@ -14,10 +23,9 @@ import bytes { Bytes }
 import json { Json }
 import math
 import ./basis
+import ./numeric/doubtful { SplitRows, split_off_doubtful }
 import ./numeric/mean { Mean }
-import ./numeric/rotation {
-  Row, held_energy, is_strongest_first, rotate_to_principal, split_off_noise,
-}
+import ./numeric/rotation { Row, held_energy, is_strongest_first, rotate_to_principal }
 import ./numeric/vectors { energy_of, unit, without_entry }
 import ./problem { check_size, check_vector }
 
@@ -276,7 +284,7 @@ pub fn Sketch.remove_sensor(edit self, position: Int) fails Problem {
   if not @mean.values.is_empty() { @mean = @mean.without(position) }
   @dimension -= 1
 
-  // Twice the dimension may now be too few rows. Making room for that reason loses only noise.
+  // Twice the dimension may now be too few rows. Making room for that reason shrinks nothing.
   @rows.clear()
   for row in take shortened { @insert(row) }
 }
@@ -293,28 +301,29 @@ pub fn Sketch.leading(self, limit: Size) -> Basis {
   claim result.dimension == @dimension and result.directions.size <= min(limit, @row_budget)
   claim identical(result.levels(), @levels()) and result.has_totals(@count, @total_energy)
 
-  // The basis's bound also covers the noise that's left out.
-  claim result.error_bound == @error_bound + @real_rows().1
+  // The basis's bound also covers the faint and doubtful rows.
+  spec found = @real_rows()
+  spec faint_and_doubtful = found.faint_energy + found.doubtful_energy
+  claim result.error_bound == @error_bound + faint_and_doubtful
   claim every direction in result.directions {
     if direction.energy < @error_bound { direction.is_uncertain }
   }
 
-  // They're the first of the real rows, which are strongest first, and none is skipped.
-  spec principal = @real_rows().0
-
-  claim result.directions.size == min(limit, principal.size)
-  claim every i, direction in result.directions { direction.energy == principal[i].energy }
+  // The directions are the first of the real rows, which are strongest first, and none is skipped.
+  claim result.directions.size == min(limit, found.rows.size)
+  claim every i, direction in result.directions { direction.energy == found.rows[i].energy }
   claim if limit > 0 and @rows.any(row => row.energy >= 1e-270) { not result.directions.is_empty() }
 
-  // All else is unexplained: what the sketch had lost, that noise, and the weaker rows.
+  // All else is unexplained: what the sketch had lost, the rows that aren't real, and weaker ones.
   claim result.leaves_unexplained(
-    @lost_energy + @real_rows().1 + held_energy(principal[result.directions.size..])
+    @lost_energy + faint_and_doubtful + held_energy(found.rows[result.directions.size..])
   )
 
-  (rows, noise) = @real_rows()
-  strongest = rows.first_items(limit)
-  bound = @error_bound + noise
-  unexplained = @lost_energy + noise + held_energy(rows[strongest.size..])
+  real = @real_rows()
+  strongest = real.rows.first_items(limit)
+  left_out = real.faint_energy + real.doubtful_energy
+  bound = @error_bound + left_out
+  unexplained = @lost_energy + left_out + held_energy(real.rows[strongest.size..])
   basis.of_rows(strongest, @dimension, bound, @count, @total_energy, unexplained, @mean.values)
 }
 
@@ -354,11 +363,11 @@ fn Sketch.insert(edit self, take row: Row) {
   claim if old @rows.size >= @capacity() { @has_made_room_in(old self) }
 
   if @rows.size >= @capacity() {
-    too_faint = rotate_to_principal(edit @rows, @dimension)
+    faint_energy = rotate_to_principal(edit @rows, @dimension)
     energies = @rows.map(each => F64(each.energy))
     loss = shrink(edit @rows, @capacity() / 2)
-    @error_bound = @error_bound + too_faint + loss
-    @lost_energy = @lost_energy + too_faint + shrunk_away(energies, loss)
+    @error_bound = @error_bound + faint_energy + loss
+    @lost_energy = @lost_energy + faint_energy + shrunk_away(energies, loss)
   }
 
   @rows.push(row)
@@ -367,39 +376,43 @@ fn Sketch.insert(edit self, take row: Row) {
 // Whether the rows before the newest are what's left of a full sketch's, and all that was given up,
 // apart from rounding, went into the bound.
 spec fn Sketch.has_made_room_in(self, full: Sketch) -> Bool {
-  (rotated, too_faint) = full.principal_rows()
+  principal = full.principal_rows()
   keep = full.capacity() / 2
   not @rows.is_empty()
-    and @error_bound == full.error_bound + too_faint + shrink_loss(rotated, keep)
-    and are_shrunk(@rows[..@rows.size - 1], from: rotated, keep: keep)
+    and @error_bound
+      == full.error_bound + principal.faint_energy + shrink_loss(principal.rows, keep)
+    and are_shrunk(@rows[..@rows.size - 1], from: principal.rows, keep: keep)
 }
 
 // With twice as many rows as dimensions, rotating frees half of them and loses nothing. More rows
 // would only be slower.
 fn Sketch.capacity(self) -> Size { min(@row_budget, 2 * @dimension) }
 
-// Returns a copy of the rows that's rotated to their principal directions, and the energy of the
-// rows that were too faint for that.
-fn Sketch.principal_rows(self) -> (List<Row>, F64) {
+// A copy of a sketch's rows that's rotated to their principal directions.
+data PrincipalRows { rows: List<Row>, faint_energy: F64 }
+
+fn Sketch.principal_rows(self) -> PrincipalRows {
   var rows = copy @rows
-  too_faint = rotate_to_principal(edit rows, @dimension)
-  (rows, too_faint)
+  faint_energy = rotate_to_principal(edit rows, @dimension)
+  PrincipalRows { rows, faint_energy }
 }
 
-// Returns the principal rows that aren't rounding noise, and the energy of all that's left out.
-fn Sketch.real_rows(self) -> (List<Row>, F64) {
-  claim every row in result.0 { row.energy > 0.0 }
-  claim result.1 >= 0.0
+// The principal rows that aren't doubtful, and the energies that a basis's bound has to cover.
+data RealRows { rows: List<Row>, faint_energy: F64, doubtful_energy: F64 }
+
+fn Sketch.real_rows(self) -> RealRows {
+  claim every row in result.rows { row.energy > 0.0 }
+  claim result.faint_energy >= 0.0 and result.doubtful_energy >= 0.0
 
   // None is left out unless it's 1e12 times shorter than the strongest.
-  spec principal = @principal_rows().0
+  spec principal = @principal_rows().rows
   claim every row in principal {
-    row.energy < 1e-24 * principal[0].energy or result.0.any(kept => identical(kept, row))
+    row.energy < 1e-24 * principal[0].energy or result.rows.any(kept => identical(kept, row))
   }
 
-  (rows, too_faint) = @principal_rows()
-  (real, noise) = split_off_noise(rows, @mean.values, @count)
-  (real, too_faint + held_energy(noise))
+  PrincipalRows { rows, faint_energy } = @principal_rows()
+  SplitRows { real, doubtful } = split_off_doubtful(rows, @mean.values, @count)
+  RealRows { rows: real, faint_energy, doubtful_energy: held_energy(doubtful) }
 }
 
 // Takes the same energy from every row, just enough that at most `keep` have any left, and returns

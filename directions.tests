@@ -36,7 +36,7 @@ test "a weak direction goes into the bound, whether it's shrunk away or too fain
   expect sketch.lost_energy == rows_that_lose * sketch.error_bound
 }
 
-test "a budget far above the dimension isn't used, and only rounding noise is lost" {
+test "a budget far above the dimension isn't used, and only rounding is lost" {
   var sketch = Sketch.new(2, 1_000_000)
   for n in 1..=100 { sketch.add([F64(n), 1.0]) }
   expect sketch.row_count() <= 4 and sketch.error_bound < 1e-20

@@ -13,16 +13,13 @@ import ./vectors { Energy, energy_of }
 const max_passes = 64
 
 // When larger numbers cancel, rounding leaves less than this share of their energy.
-const noise_share = 1e-24
+pub const rounding_share = 1e-24
 
-// Rows are only nearly orthogonal, so this share of one's energy may really be a stronger one's.
-const stray_share = 1e-20
+// A row with less energy than this is faint: its dot products lose their digits to underflow.
+const faint_limit = 1e-290
 
-// Below this, a row's dot products lose their digits to underflow.
-const least_energy = 1e-290
-
-// Rows that hold less than this together may lose much of it to that limit.
-const faint_energy = 1e-270
+// Rows that hold less than this together may lose much of it when the faint ones are dropped.
+const least_conserved_energy = 1e-270
 
 // This many sums fit in vector registers.
 const strip_width = 32
@@ -44,7 +41,7 @@ pub spec fn is_strongest_first(rows: [Row]) -> Bool {
 }
 
 // Makes the rows orthogonal and puts the strongest first, without changing their total energy along
-// any direction. Rows that are too faint to rotate are dropped, and the result is their energy.
+// any direction. Faint rows are dropped, and the result is their energy.
 //
 // Rows that hold only rounding are dropped too, but aren't counted. A huge sensor's rounding can
 // dwarf all the other sensors, and would stay in a bound once that sensor was removed.
@@ -53,17 +50,17 @@ pub fn rotate_to_principal(edit rows: List<Row>, dimension: Size) -> F64 {
   claim rows.size <= old rows.size
   claim every row in rows { row.values.size == dimension and row.is_measured() }
   claim is_strongest_first(rows)
-  claim every row in rows { row.energy >= least_energy }
+  claim every row in rows { row.energy >= faint_limit }
   claim is_conserved(held_energy(old rows), held_energy(rows))
-  claim if (old rows).any(row => row.energy >= faint_energy) { not rows.is_empty() }
+  claim if (old rows).any(row => row.energy >= least_conserved_energy) { not rows.is_empty() }
   claim result >= 0.0
 
   before = held_energy(rows)
-  dropped_energy = make_orthogonal(edit rows, dimension)
+  faint_energy = make_orthogonal(edit rows, dimension)
   rows.sort_by(row => -row.energy)
   if not is_conserved(before, held_energy(rows)) { panic("a rotation should keep the energy") }
 
-  dropped_energy
+  faint_energy
 }
 
 pub fn held_energy(rows: [Row]) -> F64 {
@@ -76,22 +73,22 @@ pub fn held_energy(rows: [Row]) -> F64 {
 
 // Whether the energy stayed the same to one part in a million. Rounding changes it far less.
 fn is_conserved(before: F64, after: F64) -> Bool {
-  after <= 1.000001 * before and (before <= 1.000001 * after or before < faint_energy)
+  after <= 1.000001 * before and (before <= 1.000001 * after or before < least_conserved_energy)
 }
 
-// Returns the energy of the rows that were too faint to keep.
+// Returns the energy of the faint rows that it dropped.
 fn make_orthogonal(edit rows: List<Row>, dimension: Size) -> F64 {
   // For each row, the energy that it would have if nothing had canceled.
   var source_energies = rows.map(row => F64(row.energy))
-  var dropped_energy = 0.0
+  var faint_energy = 0.0
   for pass in 0..max_passes {
-    dropped_energy += drop_noise(edit rows, edit source_energies)
-    if rows.size <= 1 { return dropped_energy }
+    faint_energy += drop_faint_and_rounding(edit rows, edit source_energies)
+    if rows.size <= 1 { return faint_energy }
     products = dot_products(rows)
 
     // The first pass always runs. Rows can arrive just within the tolerance, and shrinking them as
     // they are would lose slightly more energy than is reported.
-    if pass > 0 and are_orthogonal(rows, products, dimension) { return dropped_energy }
+    if pass > 0 and are_orthogonal(rows, products, dimension) { return faint_energy }
 
     rotation = eigen.eigenvectors(products, rows.size)
     mix(edit rows, rotation, dimension)
@@ -101,39 +98,39 @@ fn make_orthogonal(edit rows: List<Row>, dimension: Size) -> F64 {
   panic("the rows should have become orthogonal")
 }
 
-// Removes the rows that are too faint or are only rounding, and returns the faint ones' energy.
-fn drop_noise(edit rows: List<Row>, edit source_energies: List<F64>) -> F64 {
+// Removes the rows that are faint or are only rounding, and returns the faint ones' energy.
+fn drop_faint_and_rounding(edit rows: List<Row>, edit source_energies: List<F64>) -> F64 {
   require source_energies.size == rows.size
-  claim every row in rows { row.energy >= least_energy }
+  claim every row in rows { row.energy >= faint_limit }
 
-  var dropped_energy = 0.0, sensor_energies = List<F64>()
+  var faint_energy = 0.0, sensor_energies = List<F64>()
   for i in reverse 0..rows.size {
-    if rows[i].energy < least_energy {
-      dropped_energy += rows[i].energy
+    if rows[i].energy < faint_limit {
+      faint_energy += rows[i].energy
     } else {
-      if rows[i].energy >= noise_share * source_energies[i] { continue }
+      if rows[i].energy >= rounding_share * source_energies[i] { continue }
 
       // What's next to nothing beside a huge sensor may be all that another sensor read.
       if sensor_energies.is_empty() { sensor_energies = energy_by_sensor(rows) }
-      if not is_noise_for_every_sensor(rows[i], sensor_energies) { continue }
+      if not is_rounding_for_every_sensor(rows[i], sensor_energies) { continue }
     }
 
     _ = rows.swap_remove(i)
     _ = source_energies.swap_remove(i)
   }
 
-  dropped_energy
+  faint_energy
 }
 
-fn is_noise_for_every_sensor(row: Row, sensor_energies: [F64]) -> Bool {
+fn is_rounding_for_every_sensor(row: Row, sensor_energies: [F64]) -> Bool {
   for k, x in row.values {
-    if x * x > noise_share * sensor_energies[k] { return false }
+    if x * x > rounding_share * sensor_energies[k] { return false }
   }
 
   true
 }
 
-simd fn energy_by_sensor(rows: [Row]) -> List<F64> {
+pub simd fn energy_by_sensor(rows: [Row]) -> List<F64> {
   var energies = List.filled(rows[0].values.size, 0.0)
   for row in rows {
     values = row.values[..energies.size]
@@ -141,41 +138,6 @@ simd fn energy_by_sensor(rows: [Row]) -> List<F64> {
   }
 
   energies
-}
-
-// Splits rotated rows into the real ones, and those that rounding could have made up. A rotation
-// keeps the latter, since they may prove real once a sensor is removed. Any `levels` were taken off
-// the `count` readings that the rows came from.
-pub fn split_off_noise(take rows: List<Row>, levels: [F64], count: Int) -> (List<Row>, List<Row>) {
-  proved require is_strongest_first(rows)
-  claim is_strongest_first(result.0)
-  claim result.0.size + result.1.size == old rows.size
-
-  // Only a row that's 1e12 times shorter than the strongest can be taken for noise.
-  claim result.0.is_empty() == (old rows).is_empty()
-  claim every row in result.1 { row.energy < 1e-24 * (old rows)[0].energy }
-
-  if rows.size <= 1 { return (rows, []) }
-  limit = noise_share * rows[0].energy
-  prove not (rows[0].energy < limit)
-
-  // A reading was rounded before its level came off.
-  var sensor_energies = energy_by_sensor(rows)
-  for k, level in levels { sensor_energies[k] += F64(count) * level * level }
-
-  noise = rows.filter(row => row.energy < limit and has_canceled(row, sensor_energies))
-  rows.retain(row => not (row.energy < limit and has_canceled(row, sensor_energies)))
-  (rows, noise)
-}
-
-// Whether a row has next to none of the energy of the sensors that take part in it.
-fn has_canceled(row: Row, sensor_energies: [F64]) -> Bool {
-  uncanceled = math.sum_of_pairs(row.values, sensor_energies, (x, energy) => {
-    share = x * x / row.energy
-    if share > stray_share { share * energy } else { 0.0 }
-  })
-
-  row.energy < noise_share * uncanceled
 }
 
 fn dot_products(rows: [Row]) -> List<F64> {

@@ -1,6 +1,6 @@
 import random
 
-fn rotated(matrix: [List<F64>]) -> List<Row> {
+pub fn rotated(matrix: [List<F64>]) -> List<Row> {
   var rows = matrix.map(values => Row.of(values))
   _ = rotate_to_principal(edit rows, matrix[0].size)
   rows
@@ -21,7 +21,7 @@ test "a difference that's lost in the dot products is still found" {
   expect rows.size == 2 and rows[1].energy.is_near(2.0, 1e-9)
 }
 
-test "a weak row isn't mistaken for the noise of a strong one" {
+test "a weak row isn't mistaken for the rounding of a strong one" {
   rows = rotated([[1e100, 0.0], [3e-100, 4e-100]])
   expect rows.size == 2 and (rows[1].energy / 16e-200).is_near(1.0, 1e-14)
 }
@@ -31,33 +31,10 @@ test "the energy of a faint row is reported, and that of rounding isn't" {
   expect rotate_to_principal(edit rows, 2).is_near(1e-300, 1e-310) and rows.size == 1
 }
 
-test "a direction is noise once it's 1e12 times shorter than the rows that it's mixed into" {
+test "a direction is rounding once it's 1e12 times shorter than the rows that it's mixed into" {
   (length, count) = each((1.1e-12, 2), (0.9e-12, 1))
   weak = length / 2.0.sqrt()  // Each row holds half of its energy.
   expect rotated([[1.0 + weak, 1.0 - weak], [1.0 - weak, 1.0 + weak]]).size == count
-}
-
-test "a direction isn't noise, however short, if it's all that a sensor read" {
-  weak = each(1e-13, 1e-140)
-  rows = rotated([[1.0, weak], [1.0, -weak]])
-  expect rows.size == 2 and split_off_noise(rows, [], 2) == (rows, [])
-}
-
-test "a row is split off once it's 1e12 times shorter than the sensors that cancel in it" {
-  (weak, count) = each((1.1e-12, 0), (0.9e-12, 1))
-  rows = rotated([[1.0, 1.0], [weak / 2.0.sqrt(), -weak / 2.0.sqrt()]])
-  expect rows.size == 2 and split_off_noise(rows, [], 2).1.size == count
-}
-
-test "a sensor's level counts toward its rounding, but only beside a far stronger row" {
-  (strong, level, count) = each((1.0, 293.0, 1), (1.0, 0.0, 0), (0.01, 293.0, 0))
-  rows = rotated([[strong, 0.0], [0.0, 1e-13]])
-  expect split_off_noise(rows, [0.0, level], 3).1.size == count
-}
-
-test "a trace of a huge sensor doesn't make a row noise" {
-  rows = [[1e38, 0.0], [1e-12, 1.0]].map(values => Row.of(values.list()))
-  expect split_off_noise(rows, [], 2) == (rows, [])
 }
 
 test is_conserved {
@@ -100,7 +77,7 @@ test "rows of any scale become orthogonal, and keep their covariance" (seed: u32
   lengths = List.filled_by(dimension, a => matrix.sum(values => values[a] * values[a]).sqrt())
   for a in 0..dimension {
     for b in 0..=a {
-      rounding = 1e-13 * lengths[a] * lengths[b] + 12.0 * least_energy
+      rounding = 1e-13 * lengths[a] * lengths[b] + 12.0 * faint_limit
       before = matrix.sum(values => values[a] * values[b])
       expect rows.sum(row => row.values[a] * row.values[b]).is_near(before, rounding)
     }

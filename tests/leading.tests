@@ -39,8 +39,8 @@ test "a quiet sensor keeps its direction beside a clock in milliseconds" {
   expect found[1].energy.is_near(2.0, 1e-6)
 }
 
-// The first two sensors are such clocks, and the gap between them looks like rounding noise.
-test "a direction is uncertain if a stronger one was left out as noise" {
+// The first two sensors are such clocks, and the gap between them could be just rounding.
+test "a direction is uncertain if a stronger one was left out as doubtful" {
   var sketch = Sketch.new(3, 6)
   for vector in [[1.8e12, 1.8e12, 0.0], [1.0, -1.0, 0.0], [0.0, 0.0, 0.1]] { sketch.add(vector) }
   basis = sketch.leading(3)

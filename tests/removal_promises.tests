@@ -31,15 +31,15 @@ fn remove_and_compare(edit sketch: Sketch, position: Int) {
   rounding = 1e-13 * before.total_energy + F64.smallest_normal()
   expect sketch.total_energy.is_near(before.total_energy - whole[position][position], rounding)
 
-  // If the rows had to be made to fit, a direction under 1e-290 went into the bound as noise.
-  noise = sketch.error_bound - before.error_bound
+  // If the rows had to be made to fit, any faint ones went into the bound.
+  rise = sketch.error_bound - before.error_bound
   too_faint = if before.row_count() > 2 * others.size {
     F64(before.row_count()) * 1e-290
   } else {
     0.0
   }
 
-  expect 0.0 <= noise <= too_faint + kept.rounding()
+  expect 0.0 <= rise <= too_faint + kept.rounding()
   expect_covariance_within(covariance_of(sketch), kept, too_faint)
 }
 

@@ -8,7 +8,7 @@ pub type Shape =
   | few_patterns  // Three patterns and a little noise, which is what a sketch is meant for.
   | exactly_flat  // The same with no noise, so most rows cancel.
   | far_from_zero
-  | with_clock      // One sensor is so large that the others can pass for rounding noise.
+  | with_clock      // One sensor is so large that the others can pass for rounding.
   | axes            // Equal energies, which tie.
   | small_integers  // Repeats and zeros.
   | growing         // Each vector outweighs all that came before it.
