@@ -19,13 +19,16 @@
 
 pub module
 
+part saving
+
 import bytes { Bytes }
 import json { Json }
 import math
 import ./basis
 import ./numeric/doubtful { SplitRows, split_off_doubtful }
 import ./numeric/mean { Mean }
-import ./numeric/rotation { Row, held_energy, is_strongest_first, rotate_to_principal }
+import ./numeric/rotation { Row, held_energy, rotate_to_principal }
+import ./numeric/shrinking { are_shrunk, shrink, shrink_loss, shrunk_away }
 import ./numeric/vectors { energy_of, unit, without_entry }
 import ./problem { check_size, check_vector }
 
@@ -413,188 +416,4 @@ fn Sketch.real_rows(self) -> RealRows {
   PrincipalRows { rows, faint_energy } = @principal_rows()
   SplitRows { real, doubtful } = split_off_doubtful(rows, @mean.values, @count)
   RealRows { rows: real, faint_energy, doubtful_energy: held_energy(doubtful) }
-}
-
-// Takes the same energy from every row, just enough that at most `keep` have any left, and returns
-// that amount. The rows are orthogonal and strongest first, so no direction loses more than that.
-fn shrink(edit rows: List<Row>, keep: Size) -> F64 {
-  proved require is_strongest_first(rows)
-  claim rows.size <= min(keep, old rows.size)
-  claim result == shrink_loss(old rows, keep)
-  claim are_shrunk(rows, from: old rows, keep: keep)
-
-  if rows.size <= keep { return 0.0 }
-
-  loss = rows[keep].energy
-  rows.truncate(rows[..keep].find_where(row => row.energy <= loss) else keep)
-  spec kept = rows
-  for at, edit row in rows {
-    invariant every i in 0..at { is_shrunk(rows[i], from: kept[i], loss: loss) }
-
-    factor = shrink_factor(row.energy, loss)
-    row = Row.of(row.values.map(x => x * factor))
-  }
-
-  loss
-}
-
-// Returns all that a shrink takes from rows with these energies.
-fn shrunk_away(energies: [F64], loss: F64) -> F64 {
-  proved require loss >= 0.0, energies.all(energy => energy >= 0.0)
-  claim result >= 0.0
-
-  energies.sum(energy => min(energy, loss))
-}
-
-spec fn shrink_loss(rows: [Row], keep: Size) -> F64 {
-  if rows.size <= keep { 0.0 } else { rows[keep].energy }
-}
-
-// No row is given up that's stronger than the reported loss, and the others lose just that much.
-spec fn are_shrunk(rows: [Row], from: [Row], keep: Size) -> Bool {
-  if from.size <= keep { return identical(rows, from) }
-
-  loss = shrink_loss(from, keep)
-  rows.size <= keep
-    and every i, row in rows { is_shrunk(row, from: from[i], loss: loss) }
-    and every row in from[rows.size..] { row.energy <= loss }
-}
-
-spec fn is_shrunk(row: Row, from: Row, loss: F64) -> Bool {
-  from.energy > loss
-    and row.is_measured()
-    and row.values.size == from.values.size
-    and every k, x in row.values {
-      identical(x, from.values[k] * shrink_factor(from.energy, loss))
-    }
-}
-
-// What to multiply a row by, to take `loss` from its energy.
-fn shrink_factor(energy: F64, loss: F64) -> F64 {
-  proved require 0.0 <= loss < energy
-  claim if energy.is_finite() { 0.0 <= result <= 1.0 }
-  claim if 1e-50 <= energy <= 1e50 {
-    (result * result * energy).is_near(energy - loss, 1e-14 * energy)
-  }
-
-  ((energy - loss) / energy).sqrt()
-}
-
-// What's written when a sketch is saved, or is sent somewhere to be merged.
-pub data SavedSketch {
-  dimension: Dimension,
-  row_budget: RowBudget,
-  count: Int,
-  total_energy: F64,
-  error_bound: F64,
-  rows: List<List<F64>>,
-
-  // Only a centred sketch has this.
-  levels: SavedLevels? = none,
-
-  // It's left out if the other fields give it exactly. Older builds never wrote it.
-  lost_energy: F64? = none,
-}
-
-pub Sketch is Bytes, Json
-
-pub Sketch is StandIn {
-  fn stand_in(self) -> SavedSketch {
-    saved = SavedSketch {
-      dimension: @dimension,
-      row_budget: @row_budget,
-      count: @count,
-      total_energy: @total_energy,
-      error_bound: @error_bound,
-      rows: @rows.map(row => row.values),
-      levels: if @is_centred { @mean } else { none },
-    }
-
-    held = held_energy(@rows)
-    if saved.has_totals_for(held) and saved.implied_loss(held) == @lost_energy { return saved }
-    SavedSketch { ..saved, lost_energy: @lost_energy }
-  }
-
-  rejection = "must have rows and levels that agree with its sizes and its totals"
-
-  fn from_stand_in(take saved: SavedSketch) -> Sketch? {
-    claim if result is some(sketch) {
-      identical(SavedSketch { ..sketch.stand_in(), lost_energy: old saved.lost_energy }, old saved)
-        and if (old saved).lost_energy is some(lost) { sketch.lost_energy == lost }
-    }
-
-    claim if result is some(sketch) { (old saved).has_totals_for(held_energy(sketch.rows)) }
-
-    SavedSketch { dimension, row_budget, count, total_energy, error_bound, .. } = saved
-    if saved.rows.any(values => values.any(x => x.is_nan())) { return none }
-    rows = saved.rows.map(values => Row.of(values))
-    if rows.size > min(min(row_budget, 2 * dimension), saved.rows_taken()) { return none }
-    if rows.any(row => row.values.size != dimension) { return none }
-    held = held_energy(rows)
-    if not saved.has_totals_for(held) { return none }
-    lost_energy = saved.lost_energy else saved.implied_loss(held)
-
-    is_centred = saved.levels is not none
-    mean = saved.levels else Mean.empty()
-    if mean.values.size != (if is_centred and count > 0 { dimension } else { 0 }) { return none }
-
-    Sketch {
-      dimension,
-      row_budget,
-      is_centred,
-      count,
-      total_energy,
-      error_bound,
-      rows,
-      lost_energy,
-      mean,
-    }
-  }
-}
-
-// How many rows ever went in. A centred sketch's first reading only sets its levels.
-fn SavedSketch.rows_taken(self) -> Int {
-  if @levels is not none and @count > 0 { @count - 1 } else { @count }
-}
-
-// The bound is the most that's missing along each of the orthogonal directions that the vectors
-// span. More can be missing once a sensor is removed, and then `lost_energy` has to say so.
-fn SavedSketch.most_implied_loss(self) -> F64 { F64(min(@dimension, @rows_taken())) * @error_bound }
-
-// Returns what the rows are missing from the total, less any rounding that the bound rules out.
-fn SavedSketch.implied_loss(self, held: F64) -> F64 {
-  max(min(@total_energy - held, @most_implied_loss()), @error_bound)
-}
-
-// Whether some stream could have these totals, and leave rows that hold this much energy. A NaN
-// fails the comparisons, so nothing gets in that would break a rotation.
-fn SavedSketch.has_totals_for(self, held: F64) -> Bool {
-  // Whatever the count says, the rows can't hold much more than the total, or much less if nothing
-  // could have been lost. Proofs about rounding need the range.
-  spec is_in_range = @count >= 0 and 0.0 <= held <= 1e50 and 1e-50 <= @total_energy <= 1e50
-  claim if result and is_in_range {
-    held <= 1.11 * @total_energy
-      and if @error_bound == 0.0 or @count == 0 { held >= 0.89 * @total_energy }
-  }
-
-  // Rounding can move the rows and the total apart by about 5e-16 for each vector. This allows 20
-  // times that, since to refuse a true sketch is to lose it, but a huge count is no excuse.
-  rounding_share = min(1e-10 + 1e-14 * (F64(@count) + F64(@dimension)), 0.1)
-  rounding = rounding_share * @total_energy
-
-  // The bound is energy that was taken out of the rows, and no row gave up more than that.
-  most_lost = (1.0 + rounding_share) * F64(@rows_taken()) * @error_bound
-  if @lost_energy is some(lost) and not (@error_bound <= lost <= most_lost) { return false }
-
-  missing = @total_energy - held
-  least_missing = @lost_energy else @error_bound
-  most_missing = @lost_energy else @most_implied_loss()
-  prove if is_in_range { 0.0 <= rounding <= 0.101 * @total_energy }
-  prove if is_in_range and least_missing >= 0.0 { least_missing - rounding >= -rounding }
-  prove if is_in_range and -rounding <= missing { held <= 1.11 * @total_energy }
-  prove if is_in_range and missing <= rounding { held >= 0.89 * @total_energy }
-
-  0.0 <= @total_energy <= max_energy
-    and @error_bound >= 0.0
-    and least_missing - rounding <= missing <= most_missing + rounding
 }
