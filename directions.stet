@@ -10,12 +10,12 @@
 //
 // Once the rows are rotated to their principal directions, one can be left out in four ways:
 //
-//     The row is   When                      Its energy goes into                Decided in
-//     shrunk       making room               the sketch's bound, once for all    `shrink`
-//     faint        making room               the sketch's bound                  numeric/rotation
-//                  `leading`                 the basis's bound
-//     rounding     making room, `leading`    no bound                            numeric/rotation
-//     doubtful     `leading`                 the basis's bound                   numeric/doubtful
+//     The row is   It's left out     The bound that rises   By                  The rule is in
+//     shrunk away  to make room      the sketch's           what one row lost   numeric/shrinking
+//     faint        to make room      the sketch's           its energy          numeric/rotation
+//                  or of a basis     the basis's            its energy
+//     rounding     in both cases     neither                                    numeric/rotation
+//     doubtful     of a basis only   the basis's            its energy          numeric/doubtful
 
 pub module
 
@@ -28,7 +28,7 @@ import ./basis
 import ./numeric/doubtful { SplitRows, split_off_doubtful }
 import ./numeric/mean { Mean }
 import ./numeric/rotation { Row, held_energy, rotate_to_principal }
-import ./numeric/shrinking { are_shrunk, shrink, shrink_loss, shrunk_away }
+import ./numeric/shrinking { are_shrunk, shrink, shrink_loss }
 import ./numeric/vectors { energy_of, unit, without_entry }
 import ./problem { check_size, check_vector }
 
@@ -367,10 +367,9 @@ fn Sketch.insert(edit self, take row: Row) {
 
   if @rows.size >= @capacity() {
     faint_energy = rotate_to_principal(edit @rows, @dimension)
-    energies = @rows.map(each => F64(each.energy))
-    loss = shrink(edit @rows, @capacity() / 2)
-    @error_bound = @error_bound + faint_energy + loss
-    @lost_energy = @lost_energy + faint_energy + shrunk_away(energies, loss)
+    taken = shrink(edit @rows, @capacity() / 2)
+    @error_bound = @error_bound + faint_energy + taken.per_row
+    @lost_energy = @lost_energy + faint_energy + taken.in_all
   }
 
   @rows.push(row)

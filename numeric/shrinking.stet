@@ -1,17 +1,22 @@
 // The step of Frequent Directions that makes room, by taking the same energy from every row.
 import ./rotation { Row, is_strongest_first }
 
-// Takes the same energy from every row, just enough that at most `keep` have any left, and returns
-// that amount. The rows are orthogonal and strongest first, so no direction loses more than that.
-pub fn shrink(edit rows: List<Row>, keep: Size) -> F64 {
+// The energy that a shrink took. A row that had less than `per_row` gave up all that it had.
+pub data Taken { per_row: F64, in_all: F64 }
+
+// Takes the same energy from every row, just enough that at most `keep` have any left. The rows are
+// orthogonal and strongest first, so no direction loses more than one row does.
+pub fn shrink(edit rows: List<Row>, keep: Size) -> Taken {
   proved require is_strongest_first(rows)
   claim rows.size <= min(keep, old rows.size)
-  claim result == shrink_loss(old rows, keep)
+  claim result.per_row == shrink_loss(old rows, keep)
+  claim result.in_all >= 0.0
   claim are_shrunk(rows, from: old rows, keep: keep)
 
-  if rows.size <= keep { return 0.0 }
+  if rows.size <= keep { return Taken { per_row: 0.0, in_all: 0.0 } }
 
   loss = rows[keep].energy
+  in_all = rows.sum(row => min(F64(row.energy), loss))
   rows.truncate(rows[..keep].find_where(row => row.energy <= loss) else keep)
   spec kept = rows
   for at, edit row in rows {
@@ -21,15 +26,7 @@ pub fn shrink(edit rows: List<Row>, keep: Size) -> F64 {
     row = Row.of(row.values.map(x => x * factor))
   }
 
-  loss
-}
-
-// Returns all that a shrink takes from rows with these energies.
-pub fn shrunk_away(energies: [F64], loss: F64) -> F64 {
-  proved require loss >= 0.0, energies.all(energy => energy >= 0.0)
-  claim result >= 0.0
-
-  energies.sum(energy => min(energy, loss))
+  Taken { per_row: loss, in_all }
 }
 
 pub spec fn shrink_loss(rows: [Row], keep: Size) -> F64 {
