@@ -386,9 +386,13 @@ spec fn Sketch.has_made_room_in(self, full: Sketch) -> Bool {
     and are_shrunk(@rows[..@rows.size - 1], from: principal.rows, keep: keep)
 }
 
+fn Sketch.capacity(self) -> Size { capacity_for(@dimension, @row_budget) }
+
 // With twice as many rows as dimensions, rotating frees half of them and loses nothing. More rows
 // would only be slower.
-fn Sketch.capacity(self) -> Size { min(@row_budget, 2 * @dimension) }
+fn capacity_for(dimension: Dimension, row_budget: RowBudget) -> Size {
+  min(row_budget, 2 * dimension)
+}
 
 // A copy of a sketch's rows that's rotated to their principal directions.
 data PrincipalRows { rows: List<Row>, faint_energy: F64 }

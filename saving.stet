@@ -49,7 +49,7 @@ pub Sketch is StandIn {
     SavedSketch { dimension, row_budget, count, total_energy, error_bound, .. } = saved
     if saved.rows.any(values => values.any(x => x.is_nan())) { return none }
     rows = saved.rows.map(values => Row.of(values))
-    if rows.size > min(min(row_budget, 2 * dimension), saved.rows_taken()) { return none }
+    if rows.size > min(capacity_for(dimension, row_budget), saved.rows_taken()) { return none }
     if rows.any(row => row.values.size != dimension) { return none }
     held = held_energy(rows)
     if not saved.has_totals_for(held) { return none }
