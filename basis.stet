@@ -27,6 +27,16 @@ pub data Direction {
   is_uncertain: Bool,
 }
 
+// How many readings a sketch had seen, and how much energy they had.
+pub data Totals {
+  count: Int,
+  energy: F64,
+
+  // The part of that energy that a basis's directions don't hold. It's added up apart from both,
+  // since on a long stream their rounding can be larger than their difference.
+  unexplained: F64,
+}
+
 // Orthogonal directions, strongest first. It's a snapshot, which later vectors don't change. It
 // takes its levels off a vector before it measures it.
 pub type Basis {
@@ -36,19 +46,13 @@ pub type Basis {
   // The sketch's bound, plus the energy of the faint and doubtful rows that were left out.
   pub readonly error_bound: F64,
 
-  // The sketch's totals.
-  count: Int,
-  total_energy: F64,
-
-  // The part of the total that the directions don't hold. It's added up apart from both, since on a
-  // long stream their rounding can be larger than their difference.
-  unexplained_energy: F64,
+  internal readonly totals: Totals,
 
   // The sketch's levels. It's empty if the sketch was plain, or had no readings.
-  mean: List<F64>,
+  learned_levels: List<F64>,
 }
-  claim @unexplained_energy >= 0.0
-  claim @mean.is_empty() or @mean.size == @dimension
+  claim @totals.unexplained >= 0.0
+  claim @learned_levels.is_empty() or @learned_levels.size == @dimension
   claim every direction in @directions { direction.vector.size == @dimension }
   claim every direction in @directions {
     direction.is_uncertain == (direction.energy < @error_bound)
@@ -63,43 +67,42 @@ pub fn of_rows(
   rows: [Row],
   dimension: Size,
   error_bound: F64,
-  count: Int,
-  total_energy: F64,
-  unexplained_energy: F64,
-  take mean: List<F64>,
+  totals: Totals,
+  take learned_levels: List<F64>,
 ) -> Basis {
-  require rows.all(row => row.values.size == dimension), mean.is_empty() or mean.size == dimension
+  require rows.all(row => row.values.size == dimension)
+  require learned_levels.is_empty() or learned_levels.size == dimension
   proved require is_strongest_first(rows), rows.all(row => row.energy > 0.0)
-  proved require unexplained_energy >= 0.0
+  proved require totals.unexplained >= 0.0
 
   directions = rows.map(row => {
     Direction { vector: axis_of(row), energy: row.energy, is_uncertain: row.energy < error_bound }
   })
 
-  Basis { dimension, directions, error_bound, count, total_energy, unexplained_energy, mean }
+  Basis { dimension, directions, error_bound, totals, learned_levels }
 }
 
 // Returns the levels that the sketch had when the basis was made.
 pub fn Basis.levels(self) -> List<F64> {
-  if @mean.is_empty() { List.filled(@dimension, 0.0) } else { @mean }
+  if @learned_levels.is_empty() { List.filled(@dimension, 0.0) } else { @learned_levels }
 }
 
 pub fn Basis.without_uncertain(self) -> Basis {
   claim identical(result.directions, @directions.filter(each => not (each.energy < @error_bound)))
-  claim result.unexplained_energy
-    == @unexplained_energy + energy_in(@directions.filter(each => each.is_uncertain))
+  claim result.totals.unexplained
+    == @totals.unexplained + energy_in(@directions.filter(each => each.is_uncertain))
 
   claim identical(result, Basis {
     ..self,
     directions: result.directions,
-    unexplained_energy: result.unexplained_energy,
+    totals: Totals { ..@totals, unexplained: result.totals.unexplained },
   })
 
   uncertain = @directions.filter(direction => direction.is_uncertain)
   Basis {
     ..self,
     directions: @directions.filter(direction => not direction.is_uncertain),
-    unexplained_energy: @unexplained_energy + energy_in(uncertain),
+    totals: Totals { ..@totals, unexplained: @totals.unexplained + energy_in(uncertain) },
   }
 }
 
@@ -123,7 +126,7 @@ pub fn Basis.coordinates(self, vector: [F64]) -> List<F64> fails Problem {
   check_vector(vector, @dimension)
 
   // With no levels to take off, there's no need for a copy.
-  if @mean.is_empty() { @project(vector) } else { @project(@less_levels(vector)) }
+  if @learned_levels.is_empty() { @project(vector) } else { @project(@less_levels(vector)) }
 }
 
 // Returns the part of the vector that the directions don't explain. Its largest entry can be a
@@ -162,10 +165,10 @@ pub fn Basis.unexplained_share(self, vector: [F64]) -> F64 fails Problem {
 // Returns the energy that these directions leave unexplained, for each of the sketch's readings.
 pub fn Basis.usual(self) -> F64 {
   claim result >= 0.0
-  claim if @count == 0 { result == 0.0 }
-  claim if @count > 0 { result == @unexplained_energy / F64(@count) }
+  claim if @totals.count == 0 { result == 0.0 }
+  claim if @totals.count > 0 { result == @totals.unexplained / F64(@totals.count) }
 
-  if @count > 0 { @unexplained_energy / F64(@count) } else { 0.0 }
+  if @totals.count > 0 { @totals.unexplained / F64(@totals.count) } else { 0.0 }
 }
 
 // Returns the reading's unexplained energy as a multiple of the usual. A healthy reading scores
@@ -179,7 +182,7 @@ pub fn Basis.oddness(self, vector: [F64]) -> F64 fails Problem {
   spec is_blind = @directions.size >= @dimension
   claim if is_blind { fails }
   claim if @fits(vector) {
-    if is_blind or @count == 0 or @usual() <= 1e-12 * (@total_energy / F64(@count)) {
+    if is_blind or @totals.count == 0 or @usual() <= 1e-12 * (@totals.energy / F64(@totals.count)) {
       fails :nothing_to_compare
     } else {
       succeeds or fails :too_large
@@ -187,17 +190,19 @@ pub fn Basis.oddness(self, vector: [F64]) -> F64 fails Problem {
   }
 
   check_vector(vector, @dimension)
-  if @directions.size >= @dimension { fail :nothing_to_compare }
-  usual = @usual()
-  if @count == 0 or usual <= least_unexplained_share * (@total_energy / F64(@count)) {
-    fail :nothing_to_compare
-  }
+  if @has_nothing_to_compare() { fail :nothing_to_compare }
 
   // Dividing before squaring keeps a large residual from overflowing when the answer wouldn't.
-  usual_length = usual.sqrt()
+  usual_length = @usual().sqrt()
   oddness = energy_of(@residual(vector).map(x => x / usual_length))
   if not oddness.is_finite() { fail :too_large }
   oddness
+}
+
+fn Basis.has_nothing_to_compare(self) -> Bool {
+  @directions.size >= @dimension
+    or @totals.count == 0
+    or @usual() <= least_unexplained_share * (@totals.energy / F64(@totals.count))
 }
 
 // Returns how well each sensor is watched, from 0 to 1: the share of the energy of a change in that
@@ -281,8 +286,8 @@ fn Basis.less_levels(self, vector: [F64]) -> List<F64> fails Problem {
     every i, level in @levels() { (result[i] == 0.0) == (vector[i] == level) }
   }
 
-  if @mean.is_empty() { return vector.list() }
-  movement = List.filled_by(vector.size, i => vector[i] - @mean[i])
+  if @learned_levels.is_empty() { return vector.list() }
+  movement = List.filled_by(vector.size, i => vector[i] - @learned_levels[i])
   check_no_overflow(movement)
   movement
 }
@@ -312,14 +317,12 @@ fn share_of(part: Energy, whole: Energy) -> F64 {
 }
 
 spec fn Basis.movement_of(self, vector: [F64]) -> [F64] {
-  if @mean.is_empty() { vector } else { List.filled_by(vector.size, i => vector[i] - @mean[i]) }
+  if @learned_levels.is_empty() {
+    vector
+  } else {
+    List.filled_by(vector.size, i => vector[i] - @learned_levels[i])
+  }
 }
-
-pub spec fn Basis.has_totals(self, count: Int, total_energy: F64) -> Bool {
-  @count == count and @total_energy == total_energy
-}
-
-pub spec fn Basis.leaves_unexplained(self, energy: F64) -> Bool { @unexplained_energy == energy }
 
 spec fn Basis.fits(self, vector: [F64]) -> Bool { vector.size == @dimension and is_finite(vector) }
 

@@ -302,7 +302,8 @@ spec fn is_all_but(position: Int, values: [F64], of: [F64]) -> Bool {
 // a copy of the rows, so keep the result if you have many vectors to measure against it.
 pub fn Sketch.leading(self, limit: Size) -> Basis {
   claim result.dimension == @dimension and result.directions.size <= min(limit, @row_budget)
-  claim identical(result.levels(), @levels()) and result.has_totals(@count, @total_energy)
+  claim identical(result.levels(), @levels())
+  claim result.totals.count == @count and result.totals.energy == @total_energy
 
   // The basis's bound also covers the faint and doubtful rows.
   spec found = @real_rows()
@@ -318,16 +319,15 @@ pub fn Sketch.leading(self, limit: Size) -> Basis {
   claim if limit > 0 and @rows.any(row => row.energy >= 1e-270) { not result.directions.is_empty() }
 
   // All else is unexplained: what the sketch had lost, the rows that aren't real, and weaker ones.
-  claim result.leaves_unexplained(
-    @lost_energy + faint_and_doubtful + held_energy(found.rows[result.directions.size..])
-  )
+  claim result.totals.unexplained
+    == @lost_energy + faint_and_doubtful + held_energy(found.rows[result.directions.size..])
 
   real = @real_rows()
   strongest = real.rows.first_items(limit)
   left_out = real.faint_energy + real.doubtful_energy
-  bound = @error_bound + left_out
   unexplained = @lost_energy + left_out + held_energy(real.rows[strongest.size..])
-  basis.of_rows(strongest, @dimension, bound, @count, @total_energy, unexplained, @mean.values)
+  totals = basis.Totals { count: @count, energy: @total_energy, unexplained }
+  basis.of_rows(strongest, @dimension, @error_bound + left_out, totals, @mean.values)
 }
 
 // Returns the sketch's energy along a direction, which may have any length but zero. It isn't a
