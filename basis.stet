@@ -224,10 +224,9 @@ fn Basis.coverage_of(self, sensor: Int) -> F64 {
 
   var change = List.filled(@dimension, 0.0)
   change[sensor] = 1.0
-  for direction in @directions {
-    subtract_multiple(edit change, direction.vector[sensor], direction.vector)
-  }
 
+  // Its coordinates are the directions' own entries, so they need no dot products.
+  @subtract_directions(edit change, i => @directions[i].vector[sensor])
   share_of(energy_of(change), 1.0)
 }
 
@@ -249,7 +248,8 @@ pub fn Basis.blames(self, vector: [F64]) -> List<F64> fails Problem {
   if @is_rounding(residual, @coordinates(vector)) { return List.filled(@dimension, 0.0) }
 
   // Rounding leaves a little of a large reading along the directions, which would count against a
-  // sensor with little coverage. So they're taken off once more.
+  // sensor with little coverage. So they're taken off once more. `subtract_directions` would round
+  // differently, since here each coordinate is measured after the earlier directions have come off.
   var unexplained = unit(residual) else panic("zeros should count as rounding")
   for direction in @directions {
     subtract_multiple(edit unexplained, math.dot(unexplained, direction.vector), direction.vector)
@@ -301,12 +301,17 @@ fn Basis.project(self, movement: [F64]) -> List<F64> fails Problem {
 fn Basis.less_directions(self, take movement: List<F64>) -> List<F64> fails Problem {
   claim if @directions.is_empty() and succeeds { identical(result, old movement) }
 
-  for i, coordinate in @project(movement) {
-    subtract_multiple(edit movement, coordinate, @directions[i].vector)
-  }
-
+  coordinates = @project(movement)
+  @subtract_directions(edit movement, i => coordinates[i])
   check_no_overflow(movement)
   movement
+}
+
+// Takes each direction off a vector, given the vector's coordinate along the one at each index.
+fn Basis.subtract_directions(self, edit vector: [F64], coordinate: fn(Int) -> F64) {
+  for i, direction in @directions {
+    subtract_multiple(edit vector, coordinate(i), direction.vector)
+  }
 }
 
 // When next to nothing is explained, rounding can make the part larger than the whole.
