@@ -3,8 +3,11 @@ import bytes
 import directions { Sketch, max_energy }
 import json
 import random
-import ./exact { Exact, expect_small_bound, expect_small_bound_for, expect_within_bound, mean_of }
-import ./streams { Shape, any_shape, merged, stream, stream_with_energies }
+import ./helpers/exact {
+  Exact, expect_small_bound, expect_small_bound_for, expect_within_bound, mean_of,
+}
+import ./helpers/sketches { merged }
+import ./helpers/streams { Shape, any_shape, stream, stream_with_energies }
 
 fn expect_centred(sketch: Sketch, readings: [List<F64>], least_budget: Size) {
   exact = Exact.about_mean(readings, sketch.dimension)

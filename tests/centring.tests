@@ -1,26 +1,12 @@
 import bytes
-import directions { Basis, Mismatch, RowBudget, Sketch }
+import directions { Basis, Mismatch, Sketch }
 import json
+import ./helpers/sketches { fed, merge_of }
+import ./helpers/vectors { is_close }
 
-fn centred_of(readings: [[F64; 2]], row_budget: RowBudget = 4) -> Sketch {
-  var sketch = Sketch.centred(2, row_budget)
-  for reading in readings { sketch.add(reading) }
-  sketch
-}
-
-fn merge_of(take first: Sketch, second: Sketch) -> Sketch {
-  first.merge(second)
-  first
-}
-
-fn is_close(found: [F64], expected: [F64]) -> Bool {
-  found.size == expected.size
-    and List.filled_by(found.size, i => found[i] - expected[i]).all(gap => gap.abs() <= 1e-13)
-}
-
-const two_readings: List<[F64; 2]> = [[13.0, 24.0], [7.0, 16.0]]
-const three_readings: List<[F64; 2]> = [[0.0, 1.0], [0.0, -1.0], [0.0, 0.0]]
-const fourth_reading = [8.0, 0.0]
+const two_readings: List<List<F64>> = [[13.0, 24.0], [7.0, 16.0]]
+const three_readings: List<List<F64>> = [[0.0, 1.0], [0.0, -1.0], [0.0, 0.0]]
+const fourth_reading: List<F64> = [8.0, 0.0]
 
 fn expect_two_readings(sketch: Sketch) {
   expect sketch.is_centred and sketch.count == 2 and sketch.levels() == [10.0, 20.0]
@@ -28,17 +14,17 @@ fn expect_two_readings(sketch: Sketch) {
   expect sketch.energy_along([1.0, 0.0]).is_near(18.0, 1e-13)
 
   basis = sketch.leading(2)
-  expect is_close(basis.directions.flat_map(direction => direction.vector), [0.6, 0.8])
-  expect is_close(basis.directions.map(direction => direction.energy), [50.0])
+  expect is_close(basis.directions.flat_map(direction => direction.vector), [0.6, 0.8], 1e-13)
+  expect is_close(basis.directions.map(direction => direction.energy), [50.0], 1e-13)
   expect_line_through_two_readings(basis)
 }
 
 fn expect_line_through_two_readings(basis: Basis) {
   expect basis.levels() == [10.0, 20.0]
-  expect is_close(basis.coordinates([13.0, 24.0]), [5.0])
+  expect is_close(basis.coordinates([13.0, 24.0]), [5.0], 1e-13)
   expect basis.unexplained_share([13.0, 24.0]).is_near(0.0, 1e-15)
-  expect is_close(basis.coordinates([14.0, 17.0]), [0.0])
-  expect is_close(basis.residual([14.0, 17.0]), [4.0, -3.0])
+  expect is_close(basis.coordinates([14.0, 17.0]), [0.0], 1e-13)
+  expect is_close(basis.residual([14.0, 17.0]), [4.0, -3.0], 1e-13)
   expect basis.unexplained_share([14.0, 17.0]).is_near(1.0, 1e-15)
   expect basis.unexplained_share([10.0, 20.0]) == 0.0
   expect basis.oddness([14.0, 17.0]) fails :nothing_to_compare
@@ -49,8 +35,8 @@ fn expect_four_readings(sketch: Sketch) {
   expect sketch.total_energy.is_near(50.0, 1e-13) and sketch.error_bound == 0.0
 
   found = sketch.leading(4).directions
-  expect is_close(found.flat_map(direction => direction.vector), [1.0, 0.0, 0.0, 1.0])
-  expect is_close(found.map(direction => direction.energy), [48.0, 2.0])
+  expect is_close(found.flat_map(direction => direction.vector), [1.0, 0.0, 0.0, 1.0], 1e-13)
+  expect is_close(found.map(direction => direction.energy), [48.0, 2.0], 1e-13)
 
   (line, point) = (sketch.leading(1), sketch.leading(0))
   expect line.usual().is_near(0.5, 1e-13) and line.oddness([100.0, 3.0]).is_near(18.0, 1e-12)
@@ -62,22 +48,22 @@ test "a plain or an empty sketch has levels of zero" {
   var plain = Sketch.new(2, 4)
   for vector in [[3.0, 0.0], [0.0, 1.0]] { plain.add(vector) }
   expect not plain.is_centred and plain.levels() == [0.0, 0.0]
-  expect centred_of([]).is_centred and centred_of([]).levels() == [0.0, 0.0]
-  expect each(plain, centred_of([])).leading(1).levels() == [0.0, 0.0]
+  expect Sketch.centred(2, 4).is_centred and Sketch.centred(2, 4).levels() == [0.0, 0.0]
+  expect each(plain, Sketch.centred(2, 4)).leading(1).levels() == [0.0, 0.0]
 }
 
 test "the first reading sets the levels, and takes no row" {
-  sketch = centred_of([[1e149, 293.15]])
+  sketch = fed(Sketch.centred(2, 4), [[1e149, 293.15]])
   expect sketch.levels() == [1e149, 293.15] and sketch.count == 1
   expect sketch.row_count() == 0 and sketch.total_energy == 0.0
 }
 
 test "a centred sketch measures the readings about their mean" {
-  expect_two_readings(centred_of(two_readings, each(1, 4)))
+  expect_two_readings(fed(Sketch.centred(2, each(1, 4)), two_readings))
 }
 
 test "a basis keeps the levels of its moment" {
-  var sketch = centred_of(two_readings)
+  var sketch = fed(Sketch.centred(2, 4), two_readings)
   basis = sketch.leading(1)
   sketch.add([100.0, 100.0])
   expect_line_through_two_readings(each(basis, basis.without_uncertain()))
@@ -85,29 +71,32 @@ test "a basis keeps the levels of its moment" {
 }
 
 test "a reading at the levels scores 0, even if they were rounded" {
-  basis = centred_of([[1e9, 0.1], [1e9, 0.3], [1e9 + 1.0, 0.4]]).leading(1)
+  basis = fed(Sketch.centred(2, 4), [[1e9, 0.1], [1e9, 0.3], [1e9 + 1.0, 0.4]]).leading(1)
   expect basis.coordinates(basis.levels()) == [0.0] and basis.residual(basis.levels()) == [0.0, 0.0]
   expect basis.unexplained_share(basis.levels()) == 0.0 and basis.oddness(basis.levels()) == 0.0
 }
 
 test "the gap between two sketches' levels counts as energy" {
-  (three, one) = (centred_of(three_readings), centred_of([fourth_reading]))
-  all = centred_of(three_readings + [fourth_reading])
+  three = fed(Sketch.centred(2, 4), three_readings)
+  one = fed(Sketch.centred(2, 4), [fourth_reading])
+  all = fed(Sketch.centred(2, 4), three_readings + [fourth_reading])
   expect_four_readings(each(merge_of(three, one), merge_of(one, three), all))
-  expect merge_of(centred_of([]), all) == all and merge_of(all, centred_of([])) == all
-  expect merge_of(centred_of([]), centred_of([])) == centred_of([])
+  expect merge_of(Sketch.centred(2, 4), all) == all and merge_of(all, Sketch.centred(2, 4)) == all
+  expect merge_of(Sketch.centred(2, 4), Sketch.centred(2, 4)) == Sketch.centred(2, 4)
 }
 
 test "a merge with a copy of itself counts every reading twice" {
-  sketch = merge_of(centred_of(two_readings), centred_of(two_readings))
+  once = fed(Sketch.centred(2, 4), two_readings)
+  sketch = merge_of(once, once)
   expect sketch.count == 4 and sketch.levels() == [10.0, 20.0]
   expect sketch.total_energy.is_near(100.0, 1e-13) and sketch.error_bound == 0.0
   [only] = sketch.leading(4).directions else panic("it should have one direction")
-  expect is_close(only.vector, [0.6, 0.8]) and only.energy.is_near(100.0, 1e-13)
+  expect is_close(only.vector, [0.6, 0.8], 1e-13) and only.energy.is_near(100.0, 1e-13)
 }
 
 test "a budget of 1 keeps the levels and the total, and stays within its bound" {
-  (three, one) = (centred_of(three_readings, 1), centred_of([fourth_reading], 1))
+  three = fed(Sketch.centred(2, 1), three_readings)
+  one = fed(Sketch.centred(2, 1), [fourth_reading])
   sketch = each(merge_of(three, one), merge_of(one, three))
   expect sketch.row_count() <= 1 and sketch.count == 4 and sketch.levels() == [2.0, 0.0]
   expect sketch.total_energy.is_near(50.0, 1e-13)
@@ -117,14 +106,14 @@ test "a budget of 1 keeps the levels and the total, and stays within its bound" 
 }
 
 test "a high level hides no movement, and a still sensor adds no energy" {
-  sketch = centred_of(List.filled_by(1000, n => [1e9 + (-1.0).powi(n), 293.15]))
+  sketch = fed(Sketch.centred(2, 4), List.filled_by(1000, n => [1e9 + (-1.0).powi(n), 293.15]))
   expect sketch.levels() == [1e9, 293.15] and sketch.total_energy.is_near(1000.0, 1e-9)
   expect sketch.leading(4).directions.map(direction => direction.vector) == [[1.0, 0.0]]
   expect sketch.energy_along([0.0, 1.0]) == 0.0
 }
 
 test "an empty sketch still works after it refuses bad readings and a plain sketch" {
-  var sketch = centred_of([])
+  var sketch = Sketch.centred(2, 4)
   expect sketch.add([1e200, 0.0]) fails :too_large
   expect sketch.add([F64.nan(), 0.0]) fails :not_finite(0)
   expect sketch.merge(Sketch.new(2, 4)) fails :mixed_kinds
@@ -133,7 +122,7 @@ test "an empty sketch still works after it refuses bad readings and a plain sket
 }
 
 test "a plain sketch and a centred one don't merge, and a wrong size is reported first" {
-  var plain = Sketch.new(2, 4), centred = centred_of(two_readings[..each(0, 2)])
+  var plain = Sketch.new(2, 4), centred = fed(Sketch.centred(2, 4), two_readings[..each(0, 2)])
   for vector in two_readings[..each(0, 2)] { plain.add(vector) }
   before = (plain, centred)
   expect plain.merge(centred) fails :mixed_kinds
@@ -144,20 +133,20 @@ test "a plain sketch and a centred one don't merge, and a wrong size is reported
 }
 
 test "the limit is on the centred total and on each reading, and a refusal changes nothing" {
-  var sketch = centred_of(List.filled(10, [9e149, 0.0]))
+  var sketch = fed(Sketch.centred(2, 4), List.filled(10, [9e149, 0.0]))
   sketch.merge(sketch)
   expect sketch.total_energy == 0.0
 
   before = sketch
   expect sketch.add([1.01e150, 0.0]) fails :too_large
   expect sketch.add([-9e149, 0.0]) fails :too_large
-  expect sketch.merge(centred_of([[-9e149, 0.0]])) fails :too_large
+  expect sketch.merge(fed(Sketch.centred(2, 4), [[-9e149, 0.0]])) fails :too_large
   expect sketch.add([1.0]) fails :wrong_size(Mismatch { expected: 2, found: 1 })
   expect sketch == before
 }
 
 test "the levels stay right up to the largest count, and then more readings are refused" {
-  var sketch = centred_of([])
+  var sketch = Sketch.centred(2, 4)
   for _ in 0..63 {
     sketch.merge(sketch)
     sketch.add([5.0, 7.0])
@@ -171,7 +160,7 @@ test "the levels stay right up to the largest count, and then more readings are 
 }
 
 test "a centred sketch that's read back carries on from its levels" {
-  saved = centred_of(three_readings)
+  saved = fed(Sketch.centred(2, 4), three_readings)
   var sketch = each(
     bytes.try_decode<Sketch>(bytes.encode(saved)),
     json.try_decode<Sketch>(json.encode(saved)),

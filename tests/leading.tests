@@ -1,7 +1,9 @@
 import directions { Basis, Direction, Sketch }
 import random
-import ./exact { Exact, covariance_of, dot, expect_covariance_within }
-import ./streams { Shape, any_shape, merged, stream }
+import ./helpers/exact { Exact, covariance_of, expect_covariance_within }
+import ./helpers/sketches { merged }
+import ./helpers/streams { Shape, any_shape, stream }
+import ./helpers/vectors { dot }
 
 test "a sketch with no energy has no directions" {
   var sketch = Sketch.new(2, 4)

@@ -1,8 +1,9 @@
 import bytes
 import directions { Sketch }
 import random
-import ./exact { Exact, expect_small_bound, expect_within_bound }
-import ./streams { Shape, any_shape, merge_all, merged, stream }
+import ./helpers/exact { Exact, expect_small_bound, expect_within_bound }
+import ./helpers/sketches { merge_all, merged }
+import ./helpers/streams { Shape, any_shape, stream }
 
 test "the promises hold however a stream is split up and merged" (seed: u32) {
   var rng = random.new(seed)

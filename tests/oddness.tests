@@ -1,7 +1,8 @@
 import directions { Basis, Mismatch, Sketch }
 import random
-import ./exact { dot }
-import ./streams { Shape, merged, stream }
+import ./helpers/sketches { merged }
+import ./helpers/streams { Shape, stream }
+import ./helpers/vectors { dot }
 
 // The leading direction of a sketch of [strong, 0] and [0, weak].
 fn leading_of(strong: F64, weak: F64) -> Basis {

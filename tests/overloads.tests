@@ -1,20 +1,14 @@
 // Sensors that report a huge error value for a while, and are then removed.
-import bytes
 import directions { RowBudget, Sketch }
-import json
 import random
-import ./exact {
+import ./helpers/exact {
   Exact, covariance_of, expect_covariance_within, expect_small_bound, expect_small_bound_for,
 }
-import ./streams { Shape, any_shape, merged, stream, stream_with_energies }
+import ./helpers/sketches { merged, read_back }
+import ./helpers/streams { Shape, any_shape, stream, stream_with_energies }
 
 // What many instruments report for an open thermocouple.
 const overload = 9.9e37
-
-fn read_back(sketch: Sketch) -> Sketch {
-  expect bytes.try_decode<Sketch>(bytes.encode(sketch)) == sketch
-  json.decode<Sketch>(json.encode(sketch))
-}
 
 test "an overloaded sensor leaves no trace in a centred sketch" {
   huge = each(overload, 1e12, 1e15, -1e100)

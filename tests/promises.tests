@@ -1,7 +1,8 @@
 import directions { Sketch, max_energy }
 import random
-import ./exact { Exact, expect_promises, expect_small_bound_for, expect_within_bound }
-import ./streams { Shape, merged, stream, stream_with_energies }
+import ./helpers/exact { Exact, expect_promises, expect_small_bound_for, expect_within_bound }
+import ./helpers/sketches { merged }
+import ./helpers/streams { Shape, stream, stream_with_energies }
 
 test "the promises hold after every vector" (seed: u32) {
   var rng = random.new(seed)

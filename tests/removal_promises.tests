@@ -1,14 +1,11 @@
 // Removals, against a model that keeps every reading whole and leaves out sensors at the end.
 import bytes
-import directions { Dimension, RowBudget, Sketch }
+import directions { Sketch }
 import json
 import random
-import ./exact { Exact, covariance_of, expect_covariance_within, expect_small_bound_for }
-import ./streams { Shape, any_shape, merged, stream, stream_with_energies }
-
-fn empty(is_centred: Bool, dimension: Dimension, budget: RowBudget) -> Sketch {
-  if is_centred { Sketch.centred(dimension, budget) } else { Sketch.new(dimension, budget) }
-}
+import ./helpers/exact { Exact, covariance_of, expect_covariance_within, expect_small_bound_for }
+import ./helpers/sketches { empty, merged }
+import ./helpers/streams { Shape, any_shape, stream, stream_with_energies }
 
 fn only(sensors: [Int], reading: [F64]) -> List<F64> { sensors.map(sensor => reading[sensor]) }
 
@@ -63,7 +60,7 @@ fn expect_promises_for(live: [Int], sketch: Sketch, readings: [List<F64>], remov
 test "the promises hold through any mix of adds, merges and removals" (seed: u32) {
   var rng = random.new(seed)
   (dimension, budget, is_centred) = (rng.between(2, 7), rng.between(1, 12), rng.below(2) == 0)
-  var sketches = List.filled_by(3, _ => empty(is_centred, dimension, budget + rng.below(7)))
+  var sketches = List.filled_by(3, _ => empty(dimension, budget + rng.below(7), is_centred))
   var seen = List.filled(3, List<List<F64>>())
   sensors = List.filled_by(dimension, i => Int(i))
   var live = copy sensors

@@ -2,23 +2,13 @@ import bytes
 import directions { Mismatch, Problem, Sketch }
 import json
 import random
-import ./exact { minus }
-
-fn fed(take sketch: Sketch, vectors: List<List<F64>>) -> Sketch {
-  for vector in vectors { sketch.add(vector) }
-  sketch
-}
+import ./helpers/sketches { fed, read_back }
+import ./helpers/vectors { is_close }
 
 // Removes a sensor, and checks that the sketch can still be saved and read back.
 fn without(take sketch: Sketch, position: Int) -> Sketch {
   sketch.remove_sensor(position)
-  expect bytes.try_decode<Sketch>(bytes.encode(sketch)) == sketch
-  expect json.try_decode<Sketch>(json.encode(sketch)) == sketch
-  sketch
-}
-
-fn is_close(found: [F64], expected: [F64]) -> Bool {
-  found.size == expected.size and minus(found, expected).all(gap => gap.abs() <= 1e-13)
+  read_back(sketch)
 }
 
 fn three_readings() -> Sketch {
@@ -33,12 +23,12 @@ fn shrunk() -> Sketch {
 }
 
 fn expect_four_readings_without_first_sensor(sketch: Sketch) {
-  expect sketch.is_centred and sketch.count == 4 and is_close(sketch.levels(), [2.0, 0.0])
+  expect sketch.is_centred and sketch.count == 4 and is_close(sketch.levels(), [2.0, 0.0], 1e-13)
   expect sketch.total_energy.is_near(50.0, 1e-13)
 
   directions = sketch.leading(2).directions
-  expect is_close(directions.flat_map(direction => direction.vector), [1.0, 0.0, 0.0, 1.0])
-  expect is_close(directions.map(direction => direction.energy), [48.0, 2.0])
+  expect is_close(directions.flat_map(direction => direction.vector), [1.0, 0.0, 0.0, 1.0], 1e-13)
+  expect is_close(directions.map(direction => direction.energy), [48.0, 2.0], 1e-13)
   expect sketch.leading(1).usual().is_near(0.5, 1e-13)
   expect sketch.leading(1).oddness([100.0, 3.0]).is_near(18.0, 1e-12)
 }
@@ -51,7 +41,7 @@ test "a plain sketch keeps the other sensors, in order" {
   expect sketch.dimension == 2 and sketch.row_budget == 4 and not sketch.is_centred
   expect sketch.count == 2 and sketch.total_energy == 125.0 and sketch.error_bound == 0.0
   leading = sketch.leading(1).directions[0]
-  expect is_close(leading.vector, [0.6, 0.8]) and leading.energy.is_near(125.0, 1e-13)
+  expect is_close(leading.vector, [0.6, 0.8], 1e-13) and leading.energy.is_near(125.0, 1e-13)
 }
 
 test "a centred sketch keeps the other sensors' levels and directions" {
@@ -63,7 +53,7 @@ test "a basis that was made before a removal answers as it did" {
   var sketch = four_readings()
   basis = sketch.leading(1)
   sketch.remove_sensor(0)
-  expect is_close(basis.levels(), [5.0, 2.0, 0.0])
+  expect is_close(basis.levels(), [5.0, 2.0, 0.0], 1e-13)
   expect basis.unexplained_share([5.0, 2.0, 0.0]) == 0.0
   expect basis.unexplained_share([2.0, 0.0]) fails :wrong_size(Mismatch { expected: 3, found: 2 })
 }
@@ -92,7 +82,7 @@ test "a merge can't tell that two loggers removed different sensors" {
   sketch.merge(without(fed(Sketch.new(3, 4), [[9.0, 6.0, 8.0]]), 0))
   expect sketch.count == 2
   [only] = sketch.leading(4).directions else panic("it should have one direction")
-  expect is_close(only.vector, [0.6, 0.8]) and only.energy.is_near(125.0, 1e-13)
+  expect is_close(only.vector, [0.6, 0.8], 1e-13) and only.energy.is_near(125.0, 1e-13)
 }
 
 test "the bound stays, and so does the energy that was lost along the removed sensor" {

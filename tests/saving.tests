@@ -3,7 +3,7 @@ import codec
 import directions { Direction, Sketch }
 import json
 import random
-import ./streams { Shape, stream }
+import ./helpers/streams { Shape, stream }
 
 const sample =
   `{"dimension":2,"row_budget":2,"count":3,"total_energy":27,"error_bound":1,"rows":[[3,4]]}`

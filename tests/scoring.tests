@@ -1,7 +1,8 @@
 import directions { Basis, Mismatch, Sketch }
 import random
-import ./exact { dot }
-import ./streams { Shape, any_shape, merged, stream }
+import ./helpers/sketches { merged }
+import ./helpers/streams { Shape, any_shape, stream }
+import ./helpers/vectors { dot, is_close }
 
 // Its directions are [0.6, 0.8, 0] and [0, 0, 1].
 fn plane() -> Basis {
@@ -11,15 +12,10 @@ fn plane() -> Basis {
   sketch.leading(2)
 }
 
-fn is_close(found: [F64], expected: [F64]) -> Bool {
-  found.size == expected.size
-    and List.filled_by(found.size, i => found[i] - expected[i]).all(gap => gap.abs() <= 1e-14)
-}
-
 test "a vector splits into its coordinates and a residual" {
   vector = [5.0, 0.0, -5.0]
-  expect is_close(plane().coordinates(vector), [3.0, -5.0])
-  expect is_close(plane().residual(vector), [3.2, -2.4, 0.0])
+  expect is_close(plane().coordinates(vector), [3.0, -5.0], 1e-14)
+  expect is_close(plane().residual(vector), [3.2, -2.4, 0.0], 1e-14)
 }
 
 test "the score runs from 0 to 1, whatever the vector's length" {

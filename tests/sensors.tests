@@ -1,12 +1,9 @@
 // How well a basis watches each sensor, and which one it blames for a reading.
 import directions { Basis, Mismatch, Sketch }
 import random
-import ./exact { dot, minus }
-import ./streams { Shape, merged, stream }
-
-fn is_close(found: [F64], expected: [F64]) -> Bool {
-  found.size == expected.size and minus(found, expected).all(gap => gap.abs() <= 1e-12)
-}
+import ./helpers/sketches { merged }
+import ./helpers/streams { Shape, stream }
+import ./helpers/vectors { dot, is_close, minus }
 
 // All three sensors move together, and the first swings furthest.
 fn together() -> Sketch {
@@ -45,7 +42,7 @@ fn trace_of(sensor: Int, basis: Basis) -> List<F64> {
 
 test "a fault adds its coverage times its square, over the usual" {
   basis = together().leading(1)
-  expect is_close(basis.coverages(), [2.0 / 11.0, 10.0 / 11.0, 10.0 / 11.0])
+  expect is_close(basis.coverages(), [2.0 / 11.0, 10.0 / 11.0, 10.0 / 11.0], 1e-12)
   expect basis.usual().is_near(0.01, 1e-13)
   expect basis.oddness([291.0, 290.0, 290.0]).is_near(200.0 / 11.0, 1e-9)
   expect together().leading(0).coverages() == [1.0, 1.0, 1.0]
@@ -54,7 +51,7 @@ test "a fault adds its coverage times its square, over the usual" {
 test "a sensor that moves on its own has no coverage" {
   basis = apart().leading(2)
   expect basis.oddness([100.0, 0.0, 0.0]) < 1e-20
-  expect is_close(basis.coverages(), [0.0, 0.5, 0.5])
+  expect is_close(basis.coverages(), [0.0, 0.5, 0.5], 1e-12)
 }
 
 test "a coverage is the unexplained share of a change in that sensor, however small" (seed: u32) {
@@ -69,16 +66,20 @@ test "a coverage is the unexplained share of a change in that sensor, however sm
 
 test "a broken sensor has the most blame, though not the largest residual" {
   basis = together().leading(1)
-  expect is_close(basis.residual([0.0, 290.0, 290.0]), [-580.0, 870.0, 870.0].map(x => x / 11.0))
-  expect is_close(basis.blames([0.0, 290.0, 290.0]), [1.0, 0.45, 0.45])
-  expect is_close(basis.blames([290.0, 291.0, 290.0]), [0.45, 1.0, 0.01])
-  expect is_close(together().leading(0).blames([293.0, 294.0, 290.0]), [0.36, 0.64, 0.0])
+  expect is_close(
+    basis.residual([0.0, 290.0, 290.0]),
+    [-580.0, 870.0, 870.0].map(x => x / 11.0),
+    1e-12,
+  )
+  expect is_close(basis.blames([0.0, 290.0, 290.0]), [1.0, 0.45, 0.45], 1e-12)
+  expect is_close(basis.blames([290.0, 291.0, 290.0]), [0.45, 1.0, 0.01], 1e-12)
+  expect is_close(together().leading(0).blames([293.0, 294.0, 290.0]), [0.36, 0.64, 0.0], 1e-12)
 }
 
 test "a sensor with no coverage has no blame, and twins share all of it" {
   basis = apart().leading(2)
   expect basis.oddness([100.0, 4.0, 0.0]).is_near(12.0, 1e-11)
-  expect is_close(basis.blames([100.0, 4.0, 0.0]), [0.0, 1.0, 1.0])
+  expect is_close(basis.blames([100.0, 4.0, 0.0]), [0.0, 1.0, 1.0], 1e-12)
 }
 
 fn line_along(vector: [F64]) -> Basis {
@@ -98,13 +99,13 @@ test "no sensor is blamed if nothing is unexplained" {
 test "a sensor is blamed only once its coverage reaches 1e-9" {
   (coverage, blame) = each((0.999e-9, 0.0), (1.001e-9, 1.0))
   basis = line_along([1.0, coverage.sqrt()])
-  expect is_close(basis.blames([1e6 + 1.0, 1e6 * coverage.sqrt()]), [blame, 1.0])
+  expect is_close(basis.blames([1e6 + 1.0, 1e6 * coverage.sqrt()]), [blame, 1.0], 1e-12)
 }
 
 test "blame doesn't depend on the size of the fault" {
   size = each(5e-324, 1e-200, -1.0, 1e307)
   blames = line_along([1.0, 0.0, 0.0]).blames([each(0.0, 1e300), 3.0 * size, 4.0 * size])
-  expect is_close(blames, [0.0, 0.36, 0.64])
+  expect is_close(blames, [0.0, 0.36, 0.64], 1e-12)
 }
 
 test "blames are refused as the residual is, and need nothing to compare with" {
@@ -157,6 +158,6 @@ test "a sensor is covered and blamed once its uncertain direction is left out" {
 
 test "two broken sensors put the blame on a healthy one" {
   basis = line_along([1.0, 1.0, 1.0])
-  expect is_close(basis.residual([8.0, 8.0, 5.0]), [1.0, 1.0, -2.0])
-  expect is_close(basis.blames([8.0, 8.0, 5.0]), [0.25, 0.25, 1.0])
+  expect is_close(basis.residual([8.0, 8.0, 5.0]), [1.0, 1.0, -2.0], 1e-12)
+  expect is_close(basis.blames([8.0, 8.0, 5.0]), [0.25, 0.25, 1.0], 1e-12)
 }

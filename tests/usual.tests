@@ -2,13 +2,8 @@
 import directions { Direction, Sketch }
 import json
 import random
-import ./streams { merged, stream_with_energies }
-
-fn repeated(readings: [List<F64>], count: Int) -> Sketch {
-  var sketch = Sketch.new(readings[0].size, 2 * readings[0].size)
-  for n in 0..count { sketch.add(readings[n % readings.size]) }
-  sketch
-}
+import ./helpers/sketches { fed, merged }
+import ./helpers/streams { stream_with_energies }
 
 test "very precise sensors keep their oddness on a long stream" {
   readings: List<List<F64>> = [
@@ -18,7 +13,7 @@ test "very precise sensors keep their oddness on a long stream" {
     [-0.999998, -1.000002],
   ]
 
-  basis = repeated(readings, each(4, 100_000, 1_000_000)).leading(1)
+  basis = fed(Sketch.new(2, 4), readings, times: each(4, 100_000, 1_000_000) / 4).leading(1)
   expect basis.usual().is_near(8e-12, 8e-15)
   expect basis.oddness(readings[0]).is_near(1.0, 1e-3)
 }
@@ -31,7 +26,7 @@ test "directions that explain everything have nothing to compare with, however l
     [290.1, 293.1, 290.1],
   ]
 
-  basis = repeated(readings, each(10_000, 100_000, 1_000_000)).leading(2)
+  basis = fed(Sketch.new(3, 6), readings, times: each(10_000, 100_000, 1_000_000) / 4).leading(2)
   expect basis.oddness([0.0, 293.0, 0.0]) fails :nothing_to_compare
 }
 

@@ -1,6 +1,7 @@
 // The exact covariance of a stream, to judge a sketch by. It uses none of the package's arithmetic.
 import directions { Sketch }
 import math
+import ./vectors { dot, minus }
 
 pub data Exact {
   count: Int,
@@ -41,8 +42,6 @@ pub fn mean_of(vectors: [List<F64>], dimension: Size) -> List<F64> {
   )
 }
 
-pub fn minus(a: [F64], b: [F64]) -> List<F64> { List.filled_by(a.size, i => a[i] - b[i]) }
-
 pub fn Exact.add(edit self, vector: [F64]) {
   @count += 1
   for i, a in vector {
@@ -59,8 +58,6 @@ pub fn Exact.energy_along(self, unit: [F64]) -> F64 {
 }
 
 pub fn Exact.rounding(self) -> F64 { @rounding_share * @total_energy() + F64.smallest_normal() }
-
-pub fn dot(a: [F64], b: [F64]) -> F64 { List.filled_by(a.size, i => a[i] * b[i]).sum() }
 
 pub fn expect_promises(sketch: Sketch, exact: Exact) {
   expect_within_bound(sketch, exact)

@@ -1,5 +1,4 @@
 // Streams of vectors, in the shapes that are hard for a sketch.
-import directions { Dimension, RowBudget, Sketch }
 import math { pi }
 import random
 
@@ -58,35 +57,4 @@ pub fn stream_with_energies(energies: [F64], dimension: Size, count: Size) -> Li
 fn wave(frequency: Int, size: Size) -> List<F64> {
   height = (if frequency == 0 { 1.0 } else { 2.0 }).sqrt() / F64(size).sqrt()
   List.filled_by(size, i => height * (pi * F64(frequency) * (F64(i) + 0.5) / F64(size)).cos())
-}
-
-// Deals the vectors out among several sketches, whose budgets are from `budget` to twice that, and
-// merges those in any order.
-pub fn merged(
-  vectors: [List<F64>],
-  dimension: Dimension,
-  budget: RowBudget,
-  edit rng: random.Rng,
-  is_centred: Bool = false,
-) -> Sketch {
-  var sources = List.filled_by(rng.between(2, 6), _ => {
-    own_budget = rng.between(budget, 2 * budget)
-    if is_centred {
-      Sketch.centred(dimension, own_budget)
-    } else {
-      Sketch.new(dimension, own_budget)
-    }
-  })
-
-  for vector in vectors { sources[rng.below(sources.size)].add(vector) }
-  merge_all(sources, edit rng)
-}
-
-pub fn merge_all(take sources: List<Sketch>, edit rng: random.Rng) -> Sketch {
-  while sources.size > 1 {
-    source = sources.swap_remove(rng.below(sources.size))
-    sources[rng.below(sources.size)].merge(source)
-  }
-
-  sources[0]
 }
