@@ -10,7 +10,7 @@ import ./helpers/sketches { merged }
 import ./helpers/streams { Shape, any_shape, stream, stream_with_energies }
 
 fn expect_centred(sketch: Sketch, readings: [List<F64>], least_budget: Size) {
-  exact = Exact.about_mean(readings, sketch.dimension)
+  exact = Exact.of(readings, sketch.dimension, is_centred: true)
   expect_within_bound(sketch, exact)
   expect_small_bound(sketch, exact, least_budget)
   expect bytes.try_decode<Sketch>(bytes.encode(sketch)) == sketch
@@ -72,7 +72,7 @@ test "the advice on budgets holds for the best directions about the mean" (seed:
   energies = List.filled_by(dimension - 1, k => decay.powi(k))
   var readings = stream_with_energies([100.0] + energies, dimension, 60)
   if each(false, true) { rng.shuffle(edit readings) }
-  exact = Exact.about_mean(readings, dimension)
+  exact = Exact.of(readings, dimension, is_centred: true)
   expect exact.total_energy().is_near(energies.sum(), exact.rounding())
 
   sketch = merged(readings, dimension, budget, edit rng, is_centred: true)
@@ -84,7 +84,7 @@ test "the promises hold right up to the most energy that a centred sketch takes"
   var rng = random.new(seed)
   (dimension, budget) = (rng.between(1, 8), rng.between(1, 10))
   unscaled = stream(each(Shape.noise, :exactly_flat, :axes), dimension, 100, edit rng)
-  energy = max(Exact.about_mean(unscaled, dimension).total_energy(), 10.0)
+  energy = max(Exact.of(unscaled, dimension, is_centred: true).total_energy(), 10.0)
   readings = unscaled.map(reading => reading.map(x => x * 0.999 * (max_energy / energy).sqrt()))
   expect_centred(merged(readings, dimension, budget, edit rng, is_centred: true), readings, budget)
 }

@@ -1,12 +1,9 @@
 import bytes
 import directions { Basis, Mismatch, Sketch }
 import json
+import ./helpers/samples { expect_four_readings, fourth_reading, three_readings, two_readings }
 import ./helpers/sketches { fed, merge_of }
 import ./helpers/vectors { is_close }
-
-const two_readings: List<List<F64>> = [[13.0, 24.0], [7.0, 16.0]]
-const three_readings: List<List<F64>> = [[0.0, 1.0], [0.0, -1.0], [0.0, 0.0]]
-const fourth_reading: List<F64> = [8.0, 0.0]
 
 fn expect_two_readings(sketch: Sketch) {
   expect sketch.is_centred and sketch.count == 2 and sketch.levels() == [10.0, 20.0]
@@ -28,20 +25,6 @@ fn expect_line_through_two_readings(basis: Basis) {
   expect basis.unexplained_share([14.0, 17.0]).is_near(1.0, 1e-15)
   expect basis.unexplained_share([10.0, 20.0]) == 0.0
   expect basis.oddness([14.0, 17.0]) fails :nothing_to_compare
-}
-
-fn expect_four_readings(sketch: Sketch) {
-  expect sketch.is_centred and sketch.count == 4 and sketch.levels() == [2.0, 0.0]
-  expect sketch.total_energy.is_near(50.0, 1e-13) and sketch.error_bound == 0.0
-
-  found = sketch.leading(4).directions
-  expect is_close(found.flat_map(direction => direction.vector), [1.0, 0.0, 0.0, 1.0], 1e-13)
-  expect is_close(found.map(direction => direction.energy), [48.0, 2.0], 1e-13)
-
-  (line, point) = (sketch.leading(1), sketch.leading(0))
-  expect line.usual().is_near(0.5, 1e-13) and line.oddness([100.0, 3.0]).is_near(18.0, 1e-12)
-  expect line.oddness([2.0, 0.0]) == 0.0
-  expect point.usual().is_near(12.5, 1e-13) and point.oddness([5.0, 4.0]).is_near(2.0, 1e-13)
 }
 
 test "a plain or an empty sketch has levels of zero" {

@@ -146,7 +146,7 @@ test "a centred sketch's directions are those of the readings about their mean" 
   dimension = rng.between(1, 8)
   vectors = stream(each(Shape.all), dimension, rng.between(1, 30), edit rng)
   sketch = merged(vectors, dimension, rng.between(1, 10), edit rng, is_centred: true)
-  expect_directions(sketch, Exact.about_mean(vectors, dimension), edit rng)
+  expect_directions(sketch, Exact.of(vectors, dimension, is_centred: true), edit rng)
 }
 
 test "two patterns are found among noisy sensors, and the rest is marked uncertain" {

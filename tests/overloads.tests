@@ -1,9 +1,7 @@
 // Sensors that report a huge error value for a while, and are then removed.
 import directions { RowBudget, Sketch }
 import random
-import ./helpers/exact {
-  Exact, covariance_of, expect_covariance_within, expect_small_bound, expect_small_bound_for,
-}
+import ./helpers/exact { Exact, expect_small_bound, expect_small_bound_for, expect_within_bound }
 import ./helpers/sketches { merged, read_back }
 import ./helpers/streams { Shape, any_shape, stream, stream_with_energies }
 
@@ -112,12 +110,9 @@ fn after_overloads(
   read_back(sketch)
 }
 
-fn exact_for(sketch: Sketch, healthy: [List<F64>]) -> Exact {
-  size = sketch.dimension
-  exact = if sketch.is_centred { Exact.about_mean(healthy, size) } else { Exact.of(healthy, size) }
-
-  // An overload takes a rotation more passes, and each one rounds. The promise is a millionth.
-  Exact { ..exact, rounding_share: 1e-11 }
+// An overload takes a rotation more passes, and each one rounds. The promise is a millionth.
+fn exact_despite_overloads(sketch: Sketch, healthy: [List<F64>]) -> Exact {
+  Exact { ..Exact.of(healthy, sketch.dimension, sketch.is_centred), rounding_share: 1e-11 }
 }
 
 test "with budget to spare, overloads cost the other sensors only their own rounding" (seed: u32) {
@@ -125,16 +120,9 @@ test "with budget to spare, overloads cost the other sensors only their own roun
   (dimension, overloads) = (rng.between(1, 6), rng.between(1, 4))
   healthy = stream(each(Shape.all), dimension, rng.between(2, 40), edit rng)
   sketch = after_overloads(healthy, overloads, 2 * dimension, edit rng)
-  exact = exact_for(sketch, healthy)
-  expect_sound(sketch, exact, overloads)
+  exact = exact_despite_overloads(sketch, healthy)
+  expect_within_bound(sketch, exact, removed: overloads)
   expect_small_bound(sketch, exact, 2 * dimension)
-}
-
-// At most the bound was lost along each sensor that's gone, and that stays in the total.
-fn expect_sound(sketch: Sketch, exact: Exact, overloads: Int) {
-  expect_covariance_within(covariance_of(sketch), exact, (1.0 + 1e-10) * sketch.error_bound)
-  excess = sketch.total_energy - exact.total_energy()
-  expect -exact.rounding() <= excess <= F64(overloads) * sketch.error_bound + exact.rounding()
 }
 
 test "each overloaded sensor costs at most two rows of the budget" (seed: u32) {
@@ -146,8 +134,8 @@ test "each overloaded sensor costs at most two rows of the budget" (seed: u32) {
   rng.shuffle(edit healthy)
 
   sketch = after_overloads(healthy, overloads, budget, edit rng)
-  exact = exact_for(sketch, healthy)
-  expect_sound(sketch, exact, overloads)
+  exact = exact_despite_overloads(sketch, healthy)
+  expect_within_bound(sketch, exact, removed: overloads)
 
   // The first wave is level, so a centred sketch doesn't count it.
   expect_small_bound_for(energies[Int(sketch.is_centred)..], sketch, exact, budget)
@@ -158,8 +146,8 @@ test "overloads cost no more than that among hundreds of sensors" (seed: u32) {
   (dimension, budget, overloads) = (rng.between(100, 200), rng.between(2, 12), rng.between(1, 3))
   healthy = stream(any_shape(edit rng), dimension, 80, edit rng)
   sketch = after_overloads(healthy, overloads, budget, edit rng)
-  exact = exact_for(sketch, healthy)
-  expect_sound(sketch, exact, overloads)
+  exact = exact_despite_overloads(sketch, healthy)
+  expect_within_bound(sketch, exact, removed: overloads)
   expect_small_bound(sketch, exact, budget)
 }
 

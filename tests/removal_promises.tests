@@ -3,16 +3,13 @@ import bytes
 import directions { Sketch }
 import json
 import random
-import ./helpers/exact { Exact, covariance_of, expect_covariance_within, expect_small_bound_for }
+import ./helpers/exact {
+  Exact, covariance_of, expect_covariance_within, expect_small_bound_for, expect_within_bound,
+}
 import ./helpers/sketches { empty, merged }
 import ./helpers/streams { Shape, any_shape, stream, stream_with_energies }
 
 fn only(sensors: [Int], reading: [F64]) -> List<F64> { sensors.map(sensor => reading[sensor]) }
-
-fn exact_of(readings: [List<F64>], sensors: [Int], is_centred: Bool) -> Exact {
-  kept = readings.map(reading => only(sensors, reading))
-  if is_centred { Exact.about_mean(kept, sensors.size) } else { Exact.of(kept, sensors.size) }
-}
 
 // Removes a sensor, and compares the sketch with what it was.
 fn remove_and_compare(edit sketch: Sketch, position: Int) {
@@ -42,19 +39,9 @@ fn remove_and_compare(edit sketch: Sketch, position: Int) {
 
 // The sketch has seen these whole readings, and has just the `live` sensors left.
 fn expect_promises_for(live: [Int], sketch: Sketch, readings: [List<F64>], removed: Int) {
-  exact = exact_of(readings, live, sketch.is_centred)
-  expect sketch.count == readings.size and sketch.row_count() <= sketch.row_budget
+  exact = Exact.of(readings.map(reading => only(live, reading)), live.size, sketch.is_centred)
+  expect_within_bound(sketch, exact, removed, lost_rounding_share: 1e-13)
   expect bytes.try_decode<Sketch>(bytes.encode(sketch)) == sketch
-
-  // Rows are shrunk once they're orthogonal to 1e-11. That only shows beside a far stronger sensor,
-  // where it's well within the rounding of the total, and it stays when that sensor goes.
-  skew = if removed > 0 { 1e-10 * sketch.error_bound } else { 0.0 }
-  expect_covariance_within(covariance_of(sketch), exact, sketch.error_bound + skew)
-
-  // At most the bound was lost along each sensor that's gone. Rounding goes by what's left.
-  most = exact.total_energy() + F64(removed) * sketch.error_bound
-  expect sketch.total_energy >= exact.total_energy() - exact.rounding()
-  expect sketch.total_energy <= most + 1e-13 * most + F64.smallest_normal()
 }
 
 test "the promises hold through any mix of adds, merges and removals" (seed: u32) {
@@ -82,7 +69,7 @@ test "the promises hold through any mix of adds, merges and removals" (seed: u32
   }
 
   for i, sketch in sketches {
-    whole = exact_of(seen[i], sensors, is_centred)
+    whole = Exact.of(seen[i], dimension, is_centred)
     expect_small_bound_for(sensors.map(k => whole.covariance[k][k]), sketch, whole, budget)
     expect json.decode<Sketch>(json.encode(sketch)) == sketch
   }

@@ -2,6 +2,7 @@ import bytes
 import directions { Mismatch, Problem, Sketch }
 import json
 import random
+import ./helpers/samples { expect_four_readings }
 import ./helpers/sketches { fed, read_back }
 import ./helpers/vectors { is_close }
 
@@ -11,26 +12,16 @@ fn without(take sketch: Sketch, position: Int) -> Sketch {
   read_back(sketch)
 }
 
-fn three_readings() -> Sketch {
+// These are the readings of helpers/samples.tests, with one more sensor in front.
+fn three_wide_readings() -> Sketch {
   fed(Sketch.centred(3, 4), [[5.0, 0.0, 1.0], [9.0, 0.0, -1.0], [4.0, 0.0, 0.0]])
 }
 
-fn four_readings() -> Sketch { fed(three_readings(), [[2.0, 8.0, 0.0]]) }
+fn four_wide_readings() -> Sketch { fed(three_wide_readings(), [[2.0, 8.0, 0.0]]) }
 
 // It has lost 1 along each of its first two sensors.
 fn shrunk() -> Sketch {
   fed(Sketch.new(4, 2), [[3.0, 0.0, 0.0, 0.0], [0.0, 1.0, 0.0, 0.0], [0.0, 0.0, 2.0, 0.0]])
-}
-
-fn expect_four_readings_without_first_sensor(sketch: Sketch) {
-  expect sketch.is_centred and sketch.count == 4 and is_close(sketch.levels(), [2.0, 0.0], 1e-13)
-  expect sketch.total_energy.is_near(50.0, 1e-13)
-
-  directions = sketch.leading(2).directions
-  expect is_close(directions.flat_map(direction => direction.vector), [1.0, 0.0, 0.0, 1.0], 1e-13)
-  expect is_close(directions.map(direction => direction.energy), [48.0, 2.0], 1e-13)
-  expect sketch.leading(1).usual().is_near(0.5, 1e-13)
-  expect sketch.leading(1).oddness([100.0, 3.0]).is_near(18.0, 1e-12)
 }
 
 test "a plain sketch keeps the other sensors, in order" {
@@ -45,12 +36,12 @@ test "a plain sketch keeps the other sensors, in order" {
 }
 
 test "a centred sketch keeps the other sensors' levels and directions" {
-  expect four_readings().total_energy.is_near(76.0, 1e-13)
-  expect_four_readings_without_first_sensor(without(four_readings(), 0))
+  expect four_wide_readings().total_energy.is_near(76.0, 1e-13)
+  expect_four_readings(without(four_wide_readings(), 0))
 }
 
 test "a basis that was made before a removal answers as it did" {
-  var sketch = four_readings()
+  var sketch = four_wide_readings()
   basis = sketch.leading(1)
   sketch.remove_sensor(0)
   expect is_close(basis.levels(), [5.0, 2.0, 0.0], 1e-13)
@@ -59,22 +50,22 @@ test "a basis that was made before a removal answers as it did" {
 }
 
 test "after a removal, the old size is refused" {
-  var sketch = without(three_readings(), 0)
+  var sketch = without(three_wide_readings(), 0)
   reading = [2.0, 8.0, 0.0]
   expect sketch.add(reading) fails :wrong_size(Mismatch { expected: 2, found: 3 })
   expect sketch.energy_along(reading) fails :wrong_size(Mismatch { expected: 2, found: 3 })
-  expect sketch.merge(three_readings()) fails :wrong_size(Mismatch { expected: 2, found: 3 })
+  expect sketch.merge(three_wide_readings()) fails :wrong_size(Mismatch { expected: 2, found: 3 })
 }
 
 test "after a removal, readings and merges of the new size are taken" {
-  removed = without(three_readings(), 0)
-  expect_four_readings_without_first_sensor(fed(removed, [[8.0, 0.0]]))
+  removed = without(three_wide_readings(), 0)
+  expect_four_readings(fed(removed, [[8.0, 0.0]]))
 
   alone = fed(Sketch.centred(2, 4), [[8.0, 0.0]])
   (first, second) = each((removed, alone), (alone, removed))
   var sketch = copy first
   sketch.merge(second)
-  expect_four_readings_without_first_sensor(sketch)
+  expect_four_readings(sketch)
 }
 
 test "a merge can't tell that two loggers removed different sensors" {
@@ -110,10 +101,10 @@ test "a removal from an empty sketch takes no work, however large its dimension"
 }
 
 test "a removal that's refused changes nothing" {
-  var sketch = four_readings()
+  var sketch = four_wide_readings()
   position = each(3, -1, Int.max_value(), Int.min_value())
   expect sketch.remove_sensor(position) fails :no_such_sensor(_)
-  expect sketch == four_readings()
+  expect sketch == four_wide_readings()
 
   sketch = without(without(sketch, 2), 1)
   before = sketch

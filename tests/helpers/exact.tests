@@ -15,15 +15,12 @@ pub fn Exact.new(dimension: Size) -> Exact {
   Exact { count: 0, covariance: List.filled(dimension, List.filled(dimension, 0.0)) }
 }
 
-pub fn Exact.of(vectors: [List<F64>], dimension: Size) -> Exact {
+// What a sketch of that kind should measure.
+pub fn Exact.of(vectors: [List<F64>], dimension: Size, is_centred: Bool = false) -> Exact {
   var exact = Exact.new(dimension)
-  for vector in vectors { exact.add(vector) }
+  measured = if is_centred { less_mean(vectors) } else { vectors.list() }
+  for vector in measured { exact.add(vector) }
   exact
-}
-
-// What a centred sketch should measure.
-pub fn Exact.about_mean(vectors: [List<F64>], dimension: Size) -> Exact {
-  Exact.of(less_mean(vectors), dimension)
 }
 
 // Taking off the first vector leaves only movement, so the mean of the rest rounds harmlessly.
@@ -64,11 +61,26 @@ pub fn expect_promises(sketch: Sketch, exact: Exact) {
   expect_small_bound(sketch, exact, sketch.row_budget)
 }
 
-pub fn expect_within_bound(sketch: Sketch, exact: Exact) {
+// The model has just the sensors that are left, once the sketch has had `removed` others taken out.
+// At most the bound was lost along each of those, and that stays in the total. Where that can dwarf
+// the rest, `lost_rounding_share` allows for its rounding too.
+pub fn expect_within_bound(
+  sketch: Sketch,
+  exact: Exact,
+  removed: Int = 0,
+  lost_rounding_share: F64 = 0.0,
+) {
   expect sketch.count == exact.count
   expect sketch.row_count() <= sketch.row_budget
-  expect sketch.total_energy.is_near(exact.total_energy(), exact.rounding())
-  expect_covariance_within(covariance_of(sketch), exact, sketch.error_bound)
+
+  may_stay = (1.0 + lost_rounding_share) * F64(removed) * sketch.error_bound
+  excess = sketch.total_energy - exact.total_energy()
+  expect -exact.rounding() <= excess <= may_stay + exact.rounding()
+
+  // Rows are shrunk once they're orthogonal to 1e-11. That only shows beside a far stronger sensor,
+  // where it's well within the rounding of the total, and it stays when that sensor goes.
+  skew = if removed > 0 { 1e-10 * sketch.error_bound } else { 0.0 }
+  expect_covariance_within(covariance_of(sketch), exact, sketch.error_bound + skew)
 }
 
 // This covers every direction at once, because a matrix is positive definite exactly when its
