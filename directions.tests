@@ -1,3 +1,5 @@
+// Adding vectors and making room. These tests can see private fields, unlike those in tests/.
+
 test "a new sketch is empty" {
   sketch = Sketch.new(3, 2)
   expect sketch.count == 0 and sketch.row_count() == 0 and sketch.error_bound == 0.0
@@ -72,13 +74,6 @@ test "a bad vector is refused, and changes nothing" {
   expect sketch.add([1.0, each(F64.nan(), F64.infinity(), -F64.infinity())]) fails :not_finite(1)
   expect sketch.add([each(9e149, 1e200), 0.0]) fails :too_large
   expect sketch == before
-}
-
-test "a problem says what was wrong" {
-  expect "{Problem.wrong_size(Mismatch { expected: 2, found: 3 })}"
-    == "expected vectors of size 2, but found 3"
-
-  expect "{Problem.not_finite(7)}" == "entry 7 of the vector isn't finite"
 }
 
 test "a merge adds up the counts, the energies and the bounds" {

@@ -1,6 +1,5 @@
-import bytes
+// How a centred sketch learns its levels, and takes them off a reading.
 import directions { Basis, Mismatch, Sketch }
-import json
 import ./helpers/samples { expect_four_readings, fourth_reading, three_readings, two_readings }
 import ./helpers/sketches { fed, merge_of }
 import ./helpers/vectors { is_close }
@@ -28,8 +27,7 @@ fn expect_line_through_two_readings(basis: Basis) {
 }
 
 test "a plain or an empty sketch has levels of zero" {
-  var plain = Sketch.new(2, 4)
-  for vector in [[3.0, 0.0], [0.0, 1.0]] { plain.add(vector) }
+  plain = fed(Sketch.new(2, 4), [[3.0, 0.0], [0.0, 1.0]])
   expect not plain.is_centred and plain.levels() == [0.0, 0.0]
   expect Sketch.centred(2, 4).is_centred and Sketch.centred(2, 4).levels() == [0.0, 0.0]
   expect each(plain, Sketch.centred(2, 4)).leading(1).levels() == [0.0, 0.0]
@@ -140,15 +138,4 @@ test "the levels stay right up to the largest count, and then more readings are 
   expect sketch.add([1.0, 0.0]) fails :too_many_vectors
   expect sketch.merge(before) fails :too_many_vectors
   expect sketch == before
-}
-
-test "a centred sketch that's read back carries on from its levels" {
-  saved = fed(Sketch.centred(2, 4), three_readings)
-  var sketch = each(
-    bytes.try_decode<Sketch>(bytes.encode(saved)),
-    json.try_decode<Sketch>(json.encode(saved)),
-  ) else panic("it should be read")
-
-  sketch.add(fourth_reading)
-  expect_four_readings(sketch)
 }

@@ -1,7 +1,8 @@
+// The directions that `leading` finds, and which of them are uncertain.
 import directions { Basis, Direction, Sketch }
 import random
 import ./helpers/exact { Exact, covariance_of, expect_covariance_within }
-import ./helpers/sketches { merged }
+import ./helpers/sketches { fed, merged }
 import ./helpers/streams { Shape, any_shape, stream }
 import ./helpers/vectors { dot }
 
@@ -25,8 +26,7 @@ test "the strongest directions come first, with their largest entries positive" 
 
 test "a direction is uncertain below the bound, and not at it or above it" {
   (length, is_uncertain) = each((1.9, true), (2.0, false), (2.1, false))
-  var sketch = Sketch.new(2, 2)
-  for vector in [[2.0, 0.0], [0.0, 2.0], [9.0, 0.0], [0.0, length]] { sketch.add(vector) }
+  sketch = fed(Sketch.new(2, 2), [[2.0, 0.0], [0.0, 2.0], [9.0, 0.0], [0.0, length]])
   basis = sketch.leading(2)
   expect basis.error_bound == 4.0
   expect basis.directions.map(direction => direction.is_uncertain) == [false, is_uncertain]
@@ -34,8 +34,7 @@ test "a direction is uncertain below the bound, and not at it or above it" {
 }
 
 test "a quiet sensor keeps its direction beside a clock in milliseconds" {
-  var sketch = Sketch.new(3, 6)
-  for vector in [[1.8e12, 1.0, 0.0], [1.8e12, -1.0, 0.0], [0.0, 0.0, 0.1]] { sketch.add(vector) }
+  sketch = fed(Sketch.new(3, 6), [[1.8e12, 1.0, 0.0], [1.8e12, -1.0, 0.0], [0.0, 0.0, 0.1]])
   found = sketch.leading(3).directions
   expect found.map(direction => direction.is_uncertain) == [false, false, false]
   expect found[1].energy.is_near(2.0, 1e-6)
@@ -43,8 +42,7 @@ test "a quiet sensor keeps its direction beside a clock in milliseconds" {
 
 // The first two sensors are such clocks, and the gap between them could be just rounding.
 test "a direction is uncertain if a stronger one was left out as doubtful" {
-  var sketch = Sketch.new(3, 6)
-  for vector in [[1.8e12, 1.8e12, 0.0], [1.0, -1.0, 0.0], [0.0, 0.0, 0.1]] { sketch.add(vector) }
+  sketch = fed(Sketch.new(3, 6), [[1.8e12, 1.8e12, 0.0], [1.0, -1.0, 0.0], [0.0, 0.0, 0.1]])
   basis = sketch.leading(3)
   expect basis.directions.map(direction => direction.is_uncertain) == [false, true]
   expect basis.error_bound.is_near(2.0, 1e-6)

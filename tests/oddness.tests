@@ -1,3 +1,4 @@
+// A reading's oddness, and when it's refused.
 import directions { Basis, Mismatch, Sketch }
 import random
 import ./helpers/sketches { merged }
@@ -19,19 +20,9 @@ test "oddness is a reading's unexplained energy over the usual" {
   expect basis.oddness([5.0, 0.0]) == 0.0
 }
 
-test "the usual includes what was shrunk away, and the directions that are left out" {
-  var sketch = Sketch.new(2, 2)
-  for vector in [[2.0, 0.0], [0.0, 2.0], [9.0, 0.0], [0.0, 1.0]] { sketch.add(vector) }
-  expect sketch.leading(2).usual() == 2.0
-  expect sketch.leading(2).without_uncertain().usual() == 2.25
-  expect sketch.leading(2).without_uncertain().oddness([7.0, 3.0]) == 4.0
-  expect sketch.leading(0).usual() == 22.5
-}
-
 test "with no readings or no energy, there's nothing to compare with" {
   var sketch = Sketch.new(2, 2)
   for _ in 0..each(0, 3) { sketch.add([0.0, 0.0]) }
-  expect sketch.leading(1).usual() == 0.0
   expect sketch.leading(1).oddness([each(0.0, 1.0), 0.0]) fails :nothing_to_compare
 }
 
@@ -80,9 +71,7 @@ test "the oddness of the readings that were fed in averages at most 1" (seed: u3
 fn expect_average_oddness(basis: Basis, sketch: Sketch, vectors: [List<F64>]) {
   count = F64(vectors.size)
   unexplained = basis.usual() * count
-  explained = basis.directions.sum(direction => direction.energy)
   rounding = 1e-13 * sketch.total_energy + F64.smallest_normal()
-  expect unexplained >= 0.0 and unexplained.is_near(sketch.total_energy - explained, rounding)
   is_blind = basis.directions.size == basis.dimension
   if is_blind or basis.usual() <= 1e-12 * (sketch.total_energy / count) {
     expect basis.oddness(vectors[0]) fails :nothing_to_compare

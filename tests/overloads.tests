@@ -2,7 +2,7 @@
 import directions { RowBudget, Sketch }
 import random
 import ./helpers/exact { Exact, expect_small_bound, expect_small_bound_for, expect_within_bound }
-import ./helpers/sketches { merged, read_back }
+import ./helpers/sketches { fed, merged, read_back }
 import ./helpers/streams { Shape, any_shape, stream, stream_with_energies }
 
 // What many instruments report for an open thermocouple.
@@ -57,8 +57,7 @@ test "a sketch carries on after an overload" {
 }
 
 test "with no budget to spare, an overload stays in the bound" {
-  var sketch = Sketch.new(2, 1)
-  for reading in [[3.0, overload], [4.0, 0.0]] { sketch.add(reading) }
+  var sketch = fed(Sketch.new(2, 1), [[3.0, overload], [4.0, 0.0]])
   sketch.remove_sensor(1)
   if each(false, true) { sketch = read_back(sketch) }
 

@@ -1,7 +1,7 @@
 import directions { Sketch, max_energy }
 import random
 import ./helpers/exact { Exact, expect_promises, expect_small_bound_for, expect_within_bound }
-import ./helpers/sketches { merged }
+import ./helpers/sketches { fed, merged }
 import ./helpers/streams { Shape, stream, stream_with_energies }
 
 test "the promises hold after every vector" (seed: u32) {
@@ -35,8 +35,7 @@ test "the bound is as small as promised when the best directions aren't axes" (s
   exact = Exact.of(vectors, dimension)
   expect exact.total_energy().is_near(energies.sum(), exact.rounding())
 
-  var single = Sketch.new(dimension, budget)
-  for vector in vectors { single.add(vector) }
+  single = fed(Sketch.new(dimension, budget), vectors)
   for sketch in [single, merged(vectors, dimension, budget, edit rng)] {
     expect_within_bound(sketch, exact)
     expect_small_bound_for(energies, sketch, exact, budget)

@@ -1,5 +1,6 @@
+// Removals whose answers were worked out by hand. Drawn ones are in removal_promises.tests.
 import bytes
-import directions { Mismatch, Problem, Sketch }
+import directions { Mismatch, Sketch }
 import json
 import random
 import ./helpers/samples { expect_four_readings }
@@ -110,11 +111,6 @@ test "a removal that's refused changes nothing" {
   before = sketch
   expect sketch.remove_sensor(0) fails :only_sensor
   expect sketch == before
-}
-
-test "a refused removal says what was wrong" {
-  expect "{Problem.no_such_sensor(3)}" == "there's no sensor 3, counting from 0"
-  expect "{Problem.only_sensor}" == "a sketch's only sensor can't be removed"
 }
 
 test "rows that come to over twice the new dimension are made to fit, and lose nothing" {

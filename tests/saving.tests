@@ -1,16 +1,18 @@
+// What a saved sketch holds, and which saved sketches are read.
 import bytes
 import codec
 import directions { Direction, Sketch }
 import json
 import random
+import ./helpers/samples { expect_four_readings, fourth_reading, three_readings }
+import ./helpers/sketches { fed }
 import ./helpers/streams { Shape, stream }
 
 const sample =
   `{"dimension":2,"row_budget":2,"count":3,"total_energy":27,"error_bound":1,"rows":[[3,4]]}`
 
 test "a sketch is written as its totals and its rows" {
-  var sketch = Sketch.new(2, 2)
-  for vector in [[1.0, 0.0], [0.0, 1.0], [3.0, 4.0]] { sketch.add(vector) }
+  sketch = fed(Sketch.new(2, 2), [[1.0, 0.0], [0.0, 1.0], [3.0, 4.0]])
   expect json.encode(sketch) == sample
 }
 
@@ -51,6 +53,17 @@ test "a centred sketch is written with its levels" {
   var sketch = Sketch.centred(2, 2)
   for _ in 0..2 { sketch.add([10.0, 20.0]) }
   expect json.encode(sketch) == centred_sample and json.decode<Sketch>(centred_sample) == sketch
+}
+
+test "a centred sketch that's read back carries on from its levels" {
+  saved = fed(Sketch.centred(2, 4), three_readings)
+  var sketch = each(
+    bytes.try_decode<Sketch>(bytes.encode(saved)),
+    json.try_decode<Sketch>(json.encode(saved)),
+  ) else panic("it should be read")
+
+  sketch.add(fourth_reading)
+  expect_four_readings(sketch)
 }
 
 test "a centred sketch whose levels or totals can't be true isn't read" {
@@ -145,8 +158,7 @@ test "energy can't be missing along more directions than there were vectors" {
 }
 
 test "the lost energy is written if the total is too large to show it" {
-  var sketch = Sketch.new(2, 2)
-  for vector in [[1e10, 0.0], [0.0, 1.0], [0.0, 3.0]] { sketch.add(vector) }
+  sketch = fed(Sketch.new(2, 2), [[1e10, 0.0], [0.0, 1.0], [0.0, 3.0]])
   expect json.encode(sketch).ends_with(`"lost_energy":2}`)
   expect json.decode<Sketch>(json.encode(sketch)) == sketch
 }
@@ -193,8 +205,7 @@ test "a sketch reads back after any mix of adds and merges" (seed: u32) {
 }
 
 test "damaged bytes are refused, or give a sketch that still works" {
-  var sketch = Sketch.new(2, 2)
-  for vector in [[1.0, 2.0], [3.0, 4.0]] { sketch.add(vector) }
+  sketch = fed(Sketch.new(2, 2), [[1.0, 2.0], [3.0, 4.0]])
   var encoded = bytes.encode(sketch)
   encoded[each(0..encoded.size)] ^= u8(1) << each(0..8)
   if bytes.try_decode<Sketch>(encoded) is some(damaged) {

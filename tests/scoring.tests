@@ -1,3 +1,4 @@
+// A vector's coordinates, residual and unexplained share.
 import directions { Basis, Mismatch, Sketch }
 import random
 import ./helpers/sketches { merged }

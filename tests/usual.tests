@@ -1,9 +1,47 @@
-// The usual has to be right even when it's a tiny part of a long stream's energy.
+// A basis's usual, which has to be right even when it's a tiny part of a long stream's energy.
 import directions { Direction, Sketch }
 import json
 import random
 import ./helpers/sketches { fed, merged }
-import ./helpers/streams { stream_with_energies }
+import ./helpers/streams { Shape, stream, stream_with_energies }
+
+test "with no readings or no energy, the usual is 0" {
+  expect fed(Sketch.new(2, 2), [[0.0, 0.0]], times: each(0, 3)).leading(1).usual() == 0.0
+}
+
+test "the usual includes what was shrunk away, and the directions that are left out" {
+  sketch = fed(Sketch.new(2, 2), [[2.0, 0.0], [0.0, 2.0], [9.0, 0.0], [0.0, 1.0]])
+  expect sketch.leading(2).usual() == 2.0
+  expect sketch.leading(2).without_uncertain().usual() == 2.25
+  expect sketch.leading(2).without_uncertain().oddness([7.0, 3.0]) == 4.0
+  expect sketch.leading(0).usual() == 22.5
+}
+
+test "a budget of 1 holds only the latest row, and all the rest is unexplained" {
+  sketch = fed(Sketch.new(2, 1), [[3.0, 0.0], [0.0, 4.0], [1.0, 0.0]])
+  expect sketch.row_count() == 1 and sketch.total_energy == 26.0 and sketch.error_bound == 25.0
+
+  basis = sketch.leading(2)
+  expect basis.directions == [Direction { vector: [1.0, 0.0], energy: 1.0, is_uncertain: true }]
+  expect basis.usual() == 25.0 / 3.0 and basis.oddness([5.0, 5.0]).is_near(3.0, 1e-14)
+
+  certain = basis.without_uncertain()
+  expect certain.usual() == 26.0 / 3.0 and certain.oddness([5.0, 1.0]).is_near(3.0, 1e-14)
+}
+
+test "the usual is the total less the directions' energies, for each reading" (seed: u32) {
+  var rng = random.new(seed)
+  dimension = rng.between(1, 12)
+  vectors = stream(each(Shape.all), dimension, rng.between(1, 40), edit rng)
+  sketch = merged(vectors, dimension, rng.between(1, 12), edit rng, is_centred: each(false, true))
+  leading = sketch.leading(rng.between(0, dimension))
+  basis = each(leading, leading.without_uncertain())
+
+  unexplained = basis.usual() * F64(vectors.size)
+  explained = basis.directions.sum(direction => direction.energy)
+  rounding = 1e-13 * sketch.total_energy + F64.smallest_normal()
+  expect unexplained >= 0.0 and unexplained.is_near(sketch.total_energy - explained, rounding)
+}
 
 test "very precise sensors keep their oddness on a long stream" {
   readings: List<List<F64>> = [
@@ -49,17 +87,4 @@ test "the usual is right to a thousandth, however little is unexplained" (seed: 
     expect (1000.0 * basis.usual()).is_near(unexplained, allowed)
     expect (1000.0 * basis.without_uncertain().usual()).is_near(unexplained, allowed)
   }
-}
-
-test "a budget of 1 holds only the latest row, and all the rest is unexplained" {
-  var sketch = Sketch.new(2, 1)
-  for vector in [[3.0, 0.0], [0.0, 4.0], [1.0, 0.0]] { sketch.add(vector) }
-  expect sketch.row_count() == 1 and sketch.total_energy == 26.0 and sketch.error_bound == 25.0
-
-  basis = sketch.leading(2)
-  expect basis.directions == [Direction { vector: [1.0, 0.0], energy: 1.0, is_uncertain: true }]
-  expect basis.usual() == 25.0 / 3.0 and basis.oddness([5.0, 5.0]).is_near(3.0, 1e-14)
-
-  certain = basis.without_uncertain()
-  expect certain.usual() == 26.0 / 3.0 and certain.oddness([5.0, 1.0]).is_near(3.0, 1e-14)
 }

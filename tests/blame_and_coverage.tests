@@ -1,7 +1,7 @@
 // How well a basis watches each sensor, and which one it blames for a reading.
 import directions { Basis, Mismatch, Sketch }
 import random
-import ./helpers/sketches { merged }
+import ./helpers/sketches { fed, merged }
 import ./helpers/streams { Shape, stream }
 import ./helpers/vectors { dot, is_close, minus }
 
@@ -145,8 +145,7 @@ test "a sensor that's the only one off has all the blame, if it's covered" (seed
 }
 
 test "a sensor is covered and blamed once its uncertain direction is left out" {
-  var sketch = Sketch.new(2, 2)
-  for vector in [[2.0, 0.0], [0.0, 2.0], [9.0, 0.0], [0.0, 1.0]] { sketch.add(vector) }
+  sketch = fed(Sketch.new(2, 2), [[2.0, 0.0], [0.0, 2.0], [9.0, 0.0], [0.0, 1.0]])
   basis = sketch.leading(2)
   expect basis.coverages() == [0.0, 0.0] and basis.blames([7.0, 3.0]) == [0.0, 0.0]
   expect basis.oddness([7.0, 3.0]) fails :nothing_to_compare
