@@ -75,45 +75,3 @@ test "a bad vector is refused, and changes nothing" {
   expect sketch.add([each(9e149, 1e200), 0.0]) fails :too_large
   expect sketch == before
 }
-
-test "a merge adds up the counts, the energies and the bounds" {
-  var first = Sketch.new(2, 2), second = Sketch.new(2, 2)
-  for vector in [[1.0, 0.0], [0.0, 1.0], [3.0, 0.0]] { first.add(vector) }
-  for vector in [[2.0, 0.0], [0.0, 2.0], [0.0, 4.0]] { second.add(vector) }
-  first.merge(second)
-  expect first.count == 6 and first.total_energy == 35.0 and first.error_bound == 5.0
-  expect first.lost_energy == 10.0
-  expect first.energy_along([1.0, 0.0]) == 9.0 and first.energy_along([0.0, 1.0]) == 16.0
-}
-
-test "a merge with an empty sketch loses nothing, either way around" {
-  var full = Sketch.new(2, 2), empty = Sketch.new(2, 2)
-  for vector in [[1.0, 2.0], [3.0, 4.0]] { full.add(vector) }
-  before = full
-  full.merge(empty)
-  empty.merge(full)
-  expect full == before and empty == before
-}
-
-test "a bad merge is refused, and changes nothing" {
-  var sketch = Sketch.new(2, 2)
-  sketch.add([9e149, 0.0])
-  before = sketch
-  expect sketch.merge(Sketch.new(3, 2)) fails :wrong_size(Mismatch { expected: 2, found: 3 })
-  expect sketch.merge(before) fails :too_large
-  expect sketch == before
-}
-
-test "the count is exact up to the largest Int, and then more vectors are refused" {
-  var sketch = Sketch.new(2, 2)
-  for _ in 0..63 {
-    sketch.merge(sketch)
-    sketch.add([1.0, 0.0])
-  }
-
-  expect sketch.count == Int.max_value()
-  before = sketch
-  expect sketch.add([1.0, 0.0]) fails :too_many_vectors
-  expect sketch.merge(before) fails :too_many_vectors
-  expect sketch == before
-}

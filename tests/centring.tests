@@ -1,7 +1,9 @@
 // How a centred sketch learns its levels, and takes them off a reading.
 import directions { Basis, Mismatch, Sketch }
-import ./helpers/samples { expect_four_readings, fourth_reading, three_readings, two_readings }
-import ./helpers/sketches { fed, merge_of }
+import random
+import ./helpers/samples { two_readings }
+import ./helpers/sketches { fed, merged }
+import ./helpers/streams { any_shape, stream }
 import ./helpers/vectors { is_close }
 
 fn expect_two_readings(sketch: Sketch) {
@@ -57,40 +59,23 @@ test "a reading at the levels scores 0, even if they were rounded" {
   expect basis.unexplained_share(basis.levels()) == 0.0 and basis.oddness(basis.levels()) == 0.0
 }
 
-test "the gap between two sketches' levels counts as energy" {
-  three = fed(Sketch.centred(2, 4), three_readings)
-  one = fed(Sketch.centred(2, 4), [fourth_reading])
-  all = fed(Sketch.centred(2, 4), three_readings + [fourth_reading])
-  expect_four_readings(each(merge_of(three, one), merge_of(one, three), all))
-  expect merge_of(Sketch.centred(2, 4), all) == all and merge_of(all, Sketch.centred(2, 4)) == all
-  expect merge_of(Sketch.centred(2, 4), Sketch.centred(2, 4)) == Sketch.centred(2, 4)
-}
-
-test "a merge with a copy of itself counts every reading twice" {
-  once = fed(Sketch.centred(2, 4), two_readings)
-  sketch = merge_of(once, once)
-  expect sketch.count == 4 and sketch.levels() == [10.0, 20.0]
-  expect sketch.total_energy.is_near(100.0, 1e-13) and sketch.error_bound == 0.0
-  [only] = sketch.leading(4).directions else panic("it should have one direction")
-  expect is_close(only.vector, [0.6, 0.8], 1e-13) and only.energy.is_near(100.0, 1e-13)
-}
-
-test "a budget of 1 keeps the levels and the total, and stays within its bound" {
-  three = fed(Sketch.centred(2, 1), three_readings)
-  one = fed(Sketch.centred(2, 1), [fourth_reading])
-  sketch = each(merge_of(three, one), merge_of(one, three))
-  expect sketch.row_count() <= 1 and sketch.count == 4 and sketch.levels() == [2.0, 0.0]
-  expect sketch.total_energy.is_near(50.0, 1e-13)
-
-  (direction, energy) = each(([1.0, 0.0], 48.0), ([0.0, 1.0], 2.0))
-  expect -1e-13 <= energy - sketch.energy_along(direction) <= sketch.error_bound + 1e-13
-}
-
 test "a high level hides no movement, and a still sensor adds no energy" {
   sketch = fed(Sketch.centred(2, 4), List.filled_by(1000, n => [1e9 + (-1.0).powi(n), 293.15]))
   expect sketch.levels() == [1e9, 293.15] and sketch.total_energy.is_near(1000.0, 1e-9)
   expect sketch.leading(4).directions.map(direction => direction.vector) == [[1.0, 0.0]]
   expect sketch.energy_along([0.0, 1.0]) == 0.0
+}
+
+test "a sensor that never moves adds exactly no energy" (seed: u32) {
+  var rng = random.new(seed)
+  (dimension, level) = (rng.between(2, 8), each(0.1, -293.15, 1e9 / 3.0, 7e149, 5e-324))
+  still = rng.below(dimension)
+  var readings = stream(any_shape(edit rng), dimension, 60, edit rng)
+  for edit reading in readings { reading[still] = level }
+
+  sketch = merged(readings, dimension, rng.between(1, 10), edit rng, is_centred: true)
+  expect sketch.levels()[still] == level
+  expect sketch.energy_along(List.filled_by(dimension, i => F64(Int(i == still)))) == 0.0
 }
 
 test "an empty sketch still works after it refuses bad readings and a plain sketch" {
@@ -100,17 +85,6 @@ test "an empty sketch still works after it refuses bad readings and a plain sket
   expect sketch.merge(Sketch.new(2, 4)) fails :mixed_kinds
   for reading in two_readings { sketch.add(reading) }
   expect_two_readings(sketch)
-}
-
-test "a plain sketch and a centred one don't merge, and a wrong size is reported first" {
-  var plain = Sketch.new(2, 4), centred = fed(Sketch.centred(2, 4), two_readings[..each(0, 2)])
-  for vector in two_readings[..each(0, 2)] { plain.add(vector) }
-  before = (plain, centred)
-  expect plain.merge(centred) fails :mixed_kinds
-  expect centred.merge(plain) fails :mixed_kinds
-  expect plain.merge(Sketch.centred(3, 4)) fails :wrong_size(Mismatch { expected: 2, found: 3 })
-  expect centred.merge(Sketch.new(3, 4)) fails :wrong_size(Mismatch { expected: 2, found: 3 })
-  expect (plain, centred) == before
 }
 
 test "the limit is on the centred total and on each reading, and a refusal changes nothing" {
@@ -123,19 +97,5 @@ test "the limit is on the centred total and on each reading, and a refusal chang
   expect sketch.add([-9e149, 0.0]) fails :too_large
   expect sketch.merge(fed(Sketch.centred(2, 4), [[-9e149, 0.0]])) fails :too_large
   expect sketch.add([1.0]) fails :wrong_size(Mismatch { expected: 2, found: 1 })
-  expect sketch == before
-}
-
-test "the levels stay right up to the largest count, and then more readings are refused" {
-  var sketch = Sketch.centred(2, 4)
-  for _ in 0..63 {
-    sketch.merge(sketch)
-    sketch.add([5.0, 7.0])
-  }
-
-  expect sketch.count == Int.max_value() and sketch.levels() == [5.0, 7.0]
-  before = sketch
-  expect sketch.add([1.0, 0.0]) fails :too_many_vectors
-  expect sketch.merge(before) fails :too_many_vectors
   expect sketch == before
 }

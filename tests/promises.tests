@@ -1,57 +1,71 @@
+// The bound and the advice on budgets, for both kinds of sketch, against an exact model.
 import directions { Sketch, max_energy }
 import random
 import ./helpers/exact { Exact, expect_promises, expect_small_bound_for, expect_within_bound }
-import ./helpers/sketches { fed, merged }
+import ./helpers/sketches { empty, fed, merged, read_back }
 import ./helpers/streams { Shape, stream, stream_with_energies }
 
-test "the promises hold after every vector" (seed: u32) {
+test "the promises hold after every reading" (seed: u32) {
   var rng = random.new(seed)
-  dimension = rng.between(1, 8)
-  var sketch = Sketch.new(dimension, rng.between(1, 10)), exact = Exact.new(dimension)
-  for vector in stream(each(Shape.all), dimension, 30, edit rng) {
-    sketch.add(vector)
-    exact.add(vector)
-    expect_promises(sketch, exact)
+  (dimension, budget) = (rng.between(1, 8), rng.between(1, 10))
+  readings = stream(each(Shape.all), dimension, 30, edit rng)
+  for is_centred in [false, true] {
+    var sketch = empty(dimension, budget, is_centred)
+    for at, reading in readings {
+      sketch.add(reading)
+      expect_promises(sketch, readings[..=at], budget)
+    }
+
+    expect read_back(sketch).is_centred == is_centred
   }
 }
 
 test "the promises hold for longer vectors and streams" {
   var rng = random.new(1)
-  var sketch = Sketch.new(37, each(7, 22)), exact = Exact.new(37)
-  for vector in stream(each(Shape.all), 37, 500, edit rng) {
-    sketch.add(vector)
-    exact.add(vector)
-  }
-
-  expect_promises(sketch, exact)
+  (budget, vectors) = (each(7, 22), stream(each(Shape.all), 37, 500, edit rng))
+  expect_promises(fed(Sketch.new(37, budget), vectors), vectors, budget)
 }
 
 test "the bound is as small as promised when the best directions aren't axes" (seed: u32) {
   var rng = random.new(seed)
   (dimension, budget, decay) = (rng.between(2, 20), rng.between(1, 16), rng.float())
-  energies = List.filled_by(dimension, k => decay.powi(k))
-  var vectors = stream_with_energies(energies, dimension, 60)
-  rng.shuffle(edit vectors)
-  exact = Exact.of(vectors, dimension)
-  expect exact.total_energy().is_near(energies.sum(), exact.rounding())
+  is_shuffled = each(false, true)
+  for is_centred in [false, true] {
+    // The first wave is level, so a centred sketch doesn't count it.
+    counted = List.filled_by(dimension - Int(is_centred), k => decay.powi(k))
+    energies = if is_centred { [100.0] + counted } else { counted }
+    var vectors = stream_with_energies(energies, dimension, 60)
+    if is_shuffled { rng.shuffle(edit vectors) }
+    exact = Exact.of(vectors, dimension, is_centred)
+    expect exact.total_energy().is_near(counted.sum(), exact.rounding())
 
-  single = fed(Sketch.new(dimension, budget), vectors)
-  for sketch in [single, merged(vectors, dimension, budget, edit rng)] {
-    expect_within_bound(sketch, exact)
-    expect_small_bound_for(energies, sketch, exact, budget)
+    single = fed(empty(dimension, budget, is_centred), vectors)
+    for sketch in [single, merged(vectors, dimension, budget, edit rng, is_centred)] {
+      expect_within_bound(sketch, exact)
+      expect_small_bound_for(counted, sketch, exact, budget)
+    }
   }
 }
 
-test "the promises hold right up to the most energy that a sketch takes" (seed: u32) {
+test "the promises hold right up to the most energy that a plain sketch takes" (seed: u32) {
   var rng = random.new(seed)
   dimension = rng.between(1, 8)
   unscaled = stream(each(Shape.noise, :exactly_flat, :with_clock, :wild), dimension, 30, edit rng)
   factor = 0.999 * max_energy.sqrt() / Exact.of(unscaled, dimension).total_energy().sqrt()
   vectors = unscaled.map(vector => vector.map(x => x * factor))
 
-  var sketch = Sketch.new(dimension, rng.between(1, 10))
-  for vector in vectors { sketch.add(vector) }
-  expect_promises(sketch, Exact.of(vectors, dimension))
+  budget = rng.between(1, 10)
+  expect_promises(fed(Sketch.new(dimension, budget), vectors), vectors, budget)
+}
+
+// A centred sketch also limits each reading's own energy, so it needs streams that sit near zero.
+test "the promises hold right up to the most energy that a centred sketch takes" (seed: u32) {
+  var rng = random.new(seed)
+  (dimension, budget) = (rng.between(1, 8), rng.between(1, 10))
+  unscaled = stream(each(Shape.noise, :exactly_flat, :axes), dimension, 100, edit rng)
+  energy = max(Exact.of(unscaled, dimension, is_centred: true).total_energy(), 10.0)
+  readings = unscaled.map(reading => reading.map(x => x * 0.999 * (max_energy / energy).sqrt()))
+  expect_promises(merged(readings, dimension, budget, edit rng, is_centred: true), readings, budget)
 }
 
 // Keeping the strongest rows without shrinking them would throw this direction away every time.
@@ -73,11 +87,6 @@ test "one absurd reading doesn't blind the sketch to the other sensors" {
 }
 
 test "the bound covers rows that arrive almost orthogonal" {
-  var sketch = Sketch.new(2, 2), exact = Exact.new(2)
-  for vector in [[1.0, 0.0], [5e-12, 0.9], [0.0, 0.0]] {
-    sketch.add(vector)
-    exact.add(vector)
-  }
-
-  expect_promises(sketch, exact)
+  vectors: List<List<F64>> = [[1.0, 0.0], [5e-12, 0.9], [0.0, 0.0]]
+  expect_promises(fed(Sketch.new(2, 2), vectors), vectors, 2)
 }

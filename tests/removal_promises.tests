@@ -38,7 +38,7 @@ fn remove_and_compare(edit sketch: Sketch, position: Int) {
 }
 
 // The sketch has seen these whole readings, and has just the `live` sensors left.
-fn expect_promises_for(live: [Int], sketch: Sketch, readings: [List<F64>], removed: Int) {
+fn expect_after_removals(live: [Int], sketch: Sketch, readings: [List<F64>], removed: Int) {
   exact = Exact.of(readings.map(reading => only(live, reading)), live.size, sketch.is_centred)
   expect_within_bound(sketch, exact, removed, lost_rounding_share: 1e-13)
   expect bytes.try_decode<Sketch>(bytes.encode(sketch)) == sketch
@@ -65,7 +65,7 @@ test "the promises hold through any mix of adds, merges and removals" (seed: u32
       seen[to].push(reading)
     }
 
-    expect_promises_for(live, sketches[to], seen[to], dimension - live.size)
+    expect_after_removals(live, sketches[to], seen[to], dimension - live.size)
   }
 
   for i, sketch in sketches {
@@ -83,7 +83,7 @@ test "the promises hold when one of hundreds of sensors is removed" (seed: u32) 
   position = rng.below(dimension)
   remove_and_compare(edit sketch, position)
   live = List.filled_by(dimension, i => Int(i)).filter(i => i != position)
-  expect_promises_for(live, sketch, readings, 1)
+  expect_after_removals(live, sketch, readings, 1)
 }
 
 test "the advice on budgets holds for the best directions of the whole readings" (seed: u32) {
@@ -117,7 +117,7 @@ test "oddness averages at most 1 after removing a sensor that fell to 0" (seed: 
   var sketch = json.decode<Sketch>(json.encode(whole))
   sketch.remove_sensor(dead)
   live = List.filled_by(dimension, i => Int(i)).filter(i => i != dead)
-  expect_promises_for(live, sketch, readings, 1)
+  expect_after_removals(live, sketch, readings, 1)
 
   // It falls short of 1 by at most the bound for each direction, and for the sensor that's gone.
   basis = sketch.leading(rng.below(live.size))

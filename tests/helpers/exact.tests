@@ -1,4 +1,5 @@
 // The exact covariance of a stream, to judge a sketch by. It uses none of the package's arithmetic.
+import bytes
 import directions { Sketch }
 import math
 import ./vectors { dot, minus }
@@ -11,7 +12,7 @@ pub data Exact {
   rounding_share: F64 = 1e-13,
 }
 
-pub fn Exact.new(dimension: Size) -> Exact {
+fn Exact.new(dimension: Size) -> Exact {
   Exact { count: 0, covariance: List.filled(dimension, List.filled(dimension, 0.0)) }
 }
 
@@ -31,7 +32,7 @@ fn less_mean(vectors: [List<F64>]) -> List<List<F64>> {
   moved.map(vector => minus(vector, mean))
 }
 
-pub fn mean_of(vectors: [List<F64>], dimension: Size) -> List<F64> {
+fn mean_of(vectors: [List<F64>], dimension: Size) -> List<F64> {
   if vectors.is_empty() { return List.filled(dimension, 0.0) }
   List.filled_by(
     dimension,
@@ -39,7 +40,7 @@ pub fn mean_of(vectors: [List<F64>], dimension: Size) -> List<F64> {
   )
 }
 
-pub fn Exact.add(edit self, vector: [F64]) {
+fn Exact.add(edit self, vector: [F64]) {
   @count += 1
   for i, a in vector {
     for j, b in vector { @covariance[i][j] += a * b }
@@ -56,9 +57,23 @@ pub fn Exact.energy_along(self, unit: [F64]) -> F64 {
 
 pub fn Exact.rounding(self) -> F64 { @rounding_share * @total_energy() + F64.smallest_normal() }
 
-pub fn expect_promises(sketch: Sketch, exact: Exact) {
+// Checks a sketch of either kind against all the readings that it has seen. `least_budget` is the
+// smallest of the sketches that were merged into it, or its own.
+pub fn expect_promises(sketch: Sketch, readings: [List<F64>], least_budget: Size) {
+  exact = Exact.of(readings, sketch.dimension, sketch.is_centred)
   expect_within_bound(sketch, exact)
-  expect_small_bound(sketch, exact, sketch.row_budget)
+  expect_small_bound(sketch, exact, least_budget)
+  expect bytes.try_decode<Sketch>(bytes.encode(sketch)) == sketch
+  if sketch.is_centred { expect_levels(sketch, readings) }
+}
+
+// Each level is right to its last digits, or to a tiny part of how far its sensor moves.
+fn expect_levels(sketch: Sketch, readings: [List<F64>]) {
+  levels = sketch.levels()
+  for i, mean in mean_of(readings, sketch.dimension) {
+    farthest = readings.map(reading => (reading[i] - mean).abs()).max() else 0.0
+    expect levels[i].is_near(mean, 2.0 * F64.epsilon() * mean.abs() + 1e-15 * farthest)
+  }
 }
 
 // The model has just the sensors that are left, once the sketch has had `removed` others taken out.
