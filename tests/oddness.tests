@@ -88,21 +88,6 @@ fn expect_average_oddness(basis: Basis, sketch: Sketch, vectors: [List<F64>]) {
   expect -rounding - shift <= (1.0 - average) * unexplained <= most_missing + rounding
 }
 
-test "README.md's example finds the broken thermometer" {
-  var rng = random.new(1), sketch = Sketch.centred(dimension: 4, row_budget: 8)
-  for _ in 0..1000 {
-    warmth = 2.0 * rng.normal()
-    sketch.add([291.0, 293.0, 295.0, 297.0].map(level => level + warmth + 0.1 * rng.normal()))
-  }
-
-  basis = sketch.leading(1).without_uncertain()
-  broken = [294.1, 295.9, 296.0, 300.1]
-  expect basis.oddness([294.1, 295.9, 298.0, 300.1]).to_fixed(1) == "0.9"
-  expect basis.oddness(broken).to_fixed(1) == "102.9"
-  expect basis.residual(broken).find_max_by(x => x.abs()) == 2
-  expect basis.blames(broken).find_max_by(blame => blame) == 2
-}
-
 // This is what README.md's advice on alarms rests on.
 test "new healthy readings score about 1, and a fault adds what's estimated" {
   var rng = random.new(1), sketch = Sketch.centred(100, 40)

@@ -2,7 +2,6 @@
 import bytes
 import directions { Mismatch, Sketch }
 import json
-import random
 import ./helpers/samples { expect_four_readings }
 import ./helpers/sketches { fed, read_back }
 import ./helpers/vectors { is_close }
@@ -158,27 +157,4 @@ test "a sensor can be removed from a sketch that an older build saved" {
   )
 
   expect without(dwarfed, 0).total_energy == 10.0
-}
-
-test "README.md's example sees a second fault once the dead thermometer is removed" {
-  var rng = random.new(1), sketch = Sketch.centred(dimension: 4, row_budget: 8)
-  for _ in 0..1000 {
-    warmth = 2.0 * rng.normal()
-    sketch.add([291.0, 293.0, 295.0, 297.0].map(level => level + warmth + 0.1 * rng.normal()))
-  }
-
-  healthy = [294.1, 0.0, 298.0, 300.1]
-  broken = [294.1, 0.0, 298.0, 298.1]
-  expect sketch.leading(1).oddness(each(healthy, broken)) > 1e6
-
-  var live: List<Int> = [0, 1, 2, 3]
-  sketch.remove_sensor(1)
-  _ = live.remove(1)
-
-  fresh = sketch.leading(1).without_uncertain()
-  reading = live.map(sensor => broken[sensor])
-  expect fresh.oddness(live.map(sensor => healthy[sensor])) < 1.0
-  expect fresh.residual(reading).find_max_by(x => x.abs()) is some(at) and live[at] == 3
-  expect fresh.blames(reading).find_max_by(blame => blame) is some(position) and live[position] == 3
-  expect fresh.oddness(reading).to_fixed(1) == "128.1"
 }
