@@ -20,6 +20,8 @@ None.
 
 ## Other rules
 - A vector of zeros is accepted and counted.
+- A wrong size is reported first, then an entry that isn't finite or a merge of mixed kinds, and then any other problem. `blames` is refused exactly when the residual is.
+- An empty sketch's levels are zeros, and its usual is 0. A reading at the levels has a share of 0.
 - A direction's sign is chosen so that its largest entry is positive.
 - With a budget of 1, a sketch holds only its latest row, and all the earlier energy is in its bound.
 - A row is *faint* if its energy is under 1e-290.

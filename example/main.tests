@@ -1,5 +1,8 @@
 import system { FakeLog, FakeStdout }
 
+const readme: [u8] = embed "../README.md"
+const source: [u8] = embed "main.stet"
+
 fn printed() -> Text {
   var stdout = FakeStdout.new()
   code = with Console = edit stdout, Log = FakeLog.new() { main() }
@@ -22,4 +25,8 @@ test "the example finds a broken thermometer, and a second fault once a dead one
     "  [294.1, 0, 298, 298.1] has oddness 128.1",
     "    alarm: check sensor 3",
   ]
+}
+
+test "README.md shows the example and its output as they are" {
+  expect readme.contains(source) and readme.contains(printed())
 }
