@@ -9,13 +9,12 @@
 // A plain sketch measures the vectors as they came. A centred one measures them less their mean.
 //
 // Once the rows are rotated to their principal directions, one can be left out in four ways:
-//
-//     The row is   It's left out     The bound that rises   By                  The rule is in
-//     shrunk away  to make room      the sketch's           what one row lost   numeric/shrinking
-//     faint        to make room      the sketch's           its energy          numeric/rotation
-//                  or of a basis     the basis's            its energy
-//     rounding     in both cases     neither                                    numeric/rotation
-//     doubtful     of a basis only   the basis's            its energy          numeric/doubtful
+// - Shrunk away (numeric/shrinking). Making room takes the same energy from every row, which uses
+//   up the weak ones. That energy goes into the sketch's bound, once.
+// - Faint (numeric/rotation). Its energy goes into the sketch's bound if it's dropped to make room,
+//   and into the basis's bound if `leading` leaves it out.
+// - Rounding (numeric/rotation). It's dropped in both cases, and goes into no bound.
+// - Doubtful (numeric/doubtful). Only `leading` leaves it out, and it goes into the basis's bound.
 
 pub module
 
