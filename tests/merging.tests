@@ -92,19 +92,24 @@ test "the count and the levels are exact up to the largest Int, and then more is
   expect sketch == before
 }
 
-test "the promises hold however a stream is split up and merged" (seed: u32) {
+fn expect_promises_once_merged(seed: u32, shape: Shape, budget_spread: Size, is_centred: Bool) {
   var rng = random.new(seed)
-  (dimension, least_budget) = (rng.between(1, 8), rng.between(1, 10))
-  most_budget = least_budget + each(0, 6)
-  vectors = stream(each(Shape.all), dimension, 40, edit rng)
-  for is_centred in [false, true] {
-    var sources = List.filled_by(rng.between(2, 6), _ => {
-      empty(dimension, rng.between(least_budget, most_budget), is_centred)
-    })
+  (dimension, budget) = (rng.between(1, 8), rng.between(1, 10))
+  var sources = List.filled_by(rng.between(2, 6), _ => {
+    empty(dimension, rng.between(budget, budget + budget_spread), is_centred)
+  })
 
-    for vector in vectors { sources[rng.below(sources.size)].add(vector) }
-    expect_promises(merge_all(sources, edit rng), vectors, least_budget)
-  }
+  vectors = stream(shape, dimension, 40, edit rng)
+  for vector in vectors { sources[rng.below(sources.size)].add(vector) }
+  expect_promises(merge_all(sources, edit rng), vectors, budget)
+}
+
+test "the promises hold however a stream is split among plain sketches" (seed: u32) {
+  expect_promises_once_merged(seed, each(Shape.all), budget_spread: each(0, 6), is_centred: false)
+}
+
+test "the promises hold however a stream is split among centred sketches" (seed: u32) {
+  expect_promises_once_merged(seed, each(Shape.all), budget_spread: each(0, 6), is_centred: true)
 }
 
 test "the promises hold through any mix of adds and merges, at any levels" (seed: u32) {

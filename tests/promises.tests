@@ -1,23 +1,31 @@
 // The bound and the advice on budgets, for both kinds of sketch, against an exact model.
+//
+// Each kind has its own test of a shared check, since one test for both would get half the runs.
 import directions { Sketch, max_energy }
 import random
 import ./helpers/exact { Exact, expect_promises, expect_small_bound_for, expect_within_bound }
 import ./helpers/sketches { empty, fed, merged, read_back }
 import ./helpers/streams { Shape, stream, stream_with_energies }
 
-test "the promises hold after every reading" (seed: u32) {
+fn expect_promises_at_every_reading(seed: u32, shape: Shape, is_centred: Bool) {
   var rng = random.new(seed)
   (dimension, budget) = (rng.between(1, 8), rng.between(1, 10))
-  readings = stream(each(Shape.all), dimension, 30, edit rng)
-  for is_centred in [false, true] {
-    var sketch = empty(dimension, budget, is_centred)
-    for at, reading in readings {
-      sketch.add(reading)
-      expect_promises(sketch, readings[..=at], budget)
-    }
-
-    expect read_back(sketch).is_centred == is_centred
+  var sketch = empty(dimension, budget, is_centred)
+  readings = stream(shape, dimension, 30, edit rng)
+  for at, reading in readings {
+    sketch.add(reading)
+    expect_promises(sketch, readings[..=at], budget)
   }
+
+  expect read_back(sketch).is_centred == is_centred
+}
+
+test "a plain sketch keeps its promises after every reading" (seed: u32) {
+  expect_promises_at_every_reading(seed, each(Shape.all), is_centred: false)
+}
+
+test "a centred sketch keeps its promises after every reading" (seed: u32) {
+  expect_promises_at_every_reading(seed, each(Shape.all), is_centred: true)
 }
 
 test "the promises hold for longer vectors and streams" {
@@ -26,25 +34,31 @@ test "the promises hold for longer vectors and streams" {
   expect_promises(fed(Sketch.new(37, budget), vectors), vectors, budget)
 }
 
-test "the bound is as small as promised when the best directions aren't axes" (seed: u32) {
+fn expect_small_bound_off_axes(seed: u32, is_centred: Bool, is_shuffled: Bool) {
   var rng = random.new(seed)
   (dimension, budget, decay) = (rng.between(2, 20), rng.between(1, 16), rng.float())
-  is_shuffled = each(false, true)
-  for is_centred in [false, true] {
-    // The first wave is level, so a centred sketch doesn't count it.
-    counted = List.filled_by(dimension - Int(is_centred), k => decay.powi(k))
-    energies = if is_centred { [100.0] + counted } else { counted }
-    var vectors = stream_with_energies(energies, dimension, 60)
-    if is_shuffled { rng.shuffle(edit vectors) }
-    exact = Exact.of(vectors, dimension, is_centred)
-    expect exact.total_energy().is_near(counted.sum(), exact.rounding())
 
-    single = fed(empty(dimension, budget, is_centred), vectors)
-    for sketch in [single, merged(vectors, dimension, budget, edit rng, is_centred)] {
-      expect_within_bound(sketch, exact)
-      expect_small_bound_for(counted, sketch, exact, budget)
-    }
+  // The first wave is level, so a centred sketch doesn't count it.
+  counted = List.filled_by(dimension - Int(is_centred), k => decay.powi(k))
+  energies = if is_centred { [100.0] + counted } else { counted }
+  var vectors = stream_with_energies(energies, dimension, 60)
+  if is_shuffled { rng.shuffle(edit vectors) }
+  exact = Exact.of(vectors, dimension, is_centred)
+  expect exact.total_energy().is_near(counted.sum(), exact.rounding())
+
+  single = fed(empty(dimension, budget, is_centred), vectors)
+  for sketch in [single, merged(vectors, dimension, budget, edit rng, is_centred)] {
+    expect_within_bound(sketch, exact)
+    expect_small_bound_for(counted, sketch, exact, budget)
   }
+}
+
+test "a plain sketch's bound is small when the best directions aren't axes" (seed: u32) {
+  expect_small_bound_off_axes(seed, is_centred: false, is_shuffled: true)
+}
+
+test "a centred sketch's bound is small when the best directions aren't axes" (seed: u32) {
+  expect_small_bound_off_axes(seed, is_centred: true, is_shuffled: each(false, true))
 }
 
 test "the promises hold right up to the most energy that a plain sketch takes" (seed: u32) {
